@@ -1,0 +1,71 @@
+// Blocks, transactions, and the device that stores them.
+
+pub module
+
+pub const block_size = 1024
+
+pub type Block = [u8; block_size]
+pub type BlockNumber = u32
+
+pub const zero_block: Block = [0; block_size]
+
+// The new contents of some blocks, which reach the disk together or not at all.
+pub data Transaction { blocks: Map<BlockNumber, Block> = Map() }
+
+// Adds a block. Blocks may arrive in any order, and a second write of one replaces the first.
+pub fn Transaction.write(edit self, number: BlockNumber, contents: Block) {
+  @blocks[number] = contents
+}
+
+// What lies under the guard: a journal and its disk, or a MemoryDisk.
+pub port Device {
+  block_count() readonly -> Int
+  read(number: BlockNumber) readonly within forever -> ok(Block) | failed
+
+  // Has to store all of the transaction or none of it, even if it fails or the power does.
+  commit(transaction: Transaction) keeps within forever -> done | failed
+}
+
+// After `commit_failed`, the device may hold either all of the transaction or none of it.
+pub type DeviceError = read_failed(BlockNumber) | commit_failed
+
+pub DeviceError is Shown {
+  fn text(self) -> Text {
+    match self {
+      :read_failed(number) => "the device couldn't read block {number}"
+      :commit_failed => "the device didn't confirm the commit"
+    }
+  }
+}
+
+pub fn read_block(number: BlockNumber) -> Block fails DeviceError uses Device.read {
+  :ok(contents) = Device.read(number) else fail DeviceError.read_failed(number)
+  contents
+}
+
+// A device in memory. Blocks of zeros take no space, so a large volume is cheap until it's filled.
+pub type MemoryDisk { size: u32, blocks: Map<BlockNumber, Block> }
+
+pub MemoryDisk is Equal
+
+pub fn MemoryDisk.new(block_count: u32) -> MemoryDisk {
+  MemoryDisk { size: block_count, blocks: Map() }
+}
+
+pub MemoryDisk is Device {
+  fn block_count(self) -> Int { @size }
+
+  fn read(self, number: BlockNumber) -> Device.read {
+    if number >= @size { return :failed }
+    :ok(@blocks.get(number) else zero_block)
+  }
+
+  fn commit(edit self, transaction: Transaction) -> Device.commit {
+    if transaction.blocks.any((number, _) => number >= @size) { return :failed }
+    for number, contents in transaction.blocks {
+      if contents == zero_block { @blocks.swap_remove(number) } else { @blocks[number] = contents }
+    }
+
+    :done
+  }
+}
