@@ -1,0 +1,123 @@
+// Where things are on a volume. Its regions come in this order, and its numbers are little-endian:
+//
+//   superblock     block 0, which holds the two counts and never changes
+//   inode bitmap   a bit for each inode
+//   block bitmap   a bit for each block
+//   owner table    8 bytes for each block, which say what points to it
+//   inode table    64 bytes for each inode
+//   data area      files, directories and indirect blocks
+//
+// Inode 0 and the blocks before the data area can't be allocated, and their entries stay zero.
+
+pub module
+
+import ./device { Block, BlockNumber, Device, DeviceError, block_size, read_block, zero_block }
+
+pub type InodeNumber = u32
+
+pub const root: InodeNumber = 1
+pub const owner_size = 8
+pub const inode_size = 64
+
+const magic = "CGUARD01"
+const bits_per_block = block_size * 8
+
+// The four tables, and how many bits each entry takes.
+pub table Table | entry_bits: Int {
+  inode_bitmap  | 1
+  block_bitmap  | 1
+  owners        | owner_size * 8
+  inodes        | inode_size * 8
+}
+
+// A block of a table also says which entry it begins with.
+pub type Region = superblock | table(Table, Int) | data_area | outside
+
+// Where an entry is. `at` is a byte in the block, and `mask` picks a bitmap's bit out of that byte.
+pub data Spot { block: BlockNumber, at: Int, mask: u8 }
+
+pub type Layout {
+  pub readonly block_count: u32,
+  pub readonly inode_count: u32,
+  starts: [Int; 4],
+  pub readonly data_start: BlockNumber,
+}
+
+pub Layout is Equal
+
+pub type LayoutError = too_small | not_a_volume
+
+pub LayoutError is Shown {
+  fn text(self) -> Text {
+    match self {
+      :too_small => "a volume needs an inode, and room for its tables and some data"
+      :not_a_volume => "the device doesn't hold a volume"
+    }
+  }
+}
+
+pub fn Layout.new(block_count: u32, inode_count: u32) -> Layout fails LayoutError {
+  var starts = [0; 4], next = 1
+  for table in Table.all {
+    entries = match table {
+      :inode_bitmap | :inodes => Int(inode_count) + 1
+      :block_bitmap | :owners => Int(block_count)
+    }
+
+    starts[Int(table)] = next
+    next += (entries * table.entry_bits).ceil_div(bits_per_block)
+  }
+
+  if inode_count == 0 or next >= block_count { fail LayoutError.too_small }
+  Layout { block_count, inode_count, starts, data_start: u32(next) }
+}
+
+// Reads the layout from the device's superblock.
+pub fn Layout.load() -> Layout fails LayoutError | DeviceError
+    uses Device.read, Device.block_count {
+  block = read_block(0)
+  layout = Layout.new(block.load_le32(8), block.load_le32(12)) catch _ {
+    fail LayoutError.not_a_volume
+  }
+
+  if block != layout.superblock() or layout.block_count > Device.block_count() {
+    fail LayoutError.not_a_volume
+  }
+
+  layout
+}
+
+pub fn Layout.superblock(self) -> Block {
+  var block = zero_block
+  block[..8].copy_from(magic.bytes)
+  block.store_le32(8, @block_count)
+  block.store_le32(12, @inode_count)
+  block
+}
+
+pub fn Layout.is_data(self, block: BlockNumber) -> Bool { @data_start <= block < @block_count }
+
+pub fn Layout.has_inode(self, inode: InodeNumber) -> Bool { 1 <= inode <= @inode_count }
+
+pub fn Layout.region(self, block: BlockNumber) -> Region {
+  if block >= @block_count { return :outside }
+  if block >= @data_start { return :data_area }
+  for table in reverse Table.all {
+    start = @starts[Int(table)]
+    if block >= start {
+      return :table(table, (block - start) * bits_per_block / table.entry_bits)
+    }
+  }
+
+  :superblock
+}
+
+// Finds the entry for a block or an inode of this volume.
+pub fn Layout.spot(self, table: Table, number: u32) -> Spot {
+  bit = Int(number) * table.entry_bits
+  Spot {
+    block: u32(@starts[Int(table)] + bit / bits_per_block),
+    at: bit % bits_per_block / 8,
+    mask: u8(1 << (bit % 8)),
+  }
+}
