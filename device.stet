@@ -26,20 +26,22 @@ pub port Device {
   commit(transaction: Transaction) keeps within forever -> done | failed
 }
 
-// After `commit_failed`, the device may hold either all of the transaction or none of it.
-pub type DeviceError = read_failed(BlockNumber) | commit_failed
+// After `commit_failed`, the device may hold either all of the transaction or none of it. `damaged`
+// means that what's on the disk was already broken, in that block or in something that leads to it.
+pub type DiskError = read_failed(BlockNumber) | commit_failed | damaged(BlockNumber)
 
-pub DeviceError is Shown {
+pub DiskError is Shown {
   fn text(self) -> Text {
     match self {
       :read_failed(number) => "the device couldn't read block {number}"
       :commit_failed => "the device didn't confirm the commit"
+      :damaged(number) => "the volume is already damaged, at block {number}"
     }
   }
 }
 
-pub fn read_block(number: BlockNumber) -> Block fails DeviceError uses Device.read {
-  :ok(contents) = Device.read(number) else fail DeviceError.read_failed(number)
+pub fn read_block(number: BlockNumber) -> Block fails DiskError uses Device.read {
+  :ok(contents) = Device.read(number) else fail DiskError.read_failed(number)
   contents
 }
 

@@ -11,7 +11,7 @@
 
 pub module
 
-import ./device { Block, BlockNumber, Device, DeviceError, block_size, read_block, zero_block }
+import ./device { Block, BlockNumber, Device, DiskError, block_size, read_block, zero_block }
 
 pub type InodeNumber = u32
 
@@ -73,8 +73,7 @@ pub fn Layout.new(block_count: u32, inode_count: u32) -> Layout fails LayoutErro
 }
 
 // Reads the layout from the device's superblock.
-pub fn Layout.load() -> Layout fails LayoutError | DeviceError
-    uses Device.read, Device.block_count {
+pub fn Layout.load() -> Layout fails LayoutError | DiskError uses Device.read, Device.block_count {
   block = read_block(0)
   layout = Layout.new(block.load_le32(8), block.load_le32(12)) catch _ {
     fail LayoutError.not_a_volume

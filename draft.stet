@@ -1,0 +1,151 @@
+// The file system's view of a volume: the disk, with a pending transaction laid over it.
+//
+// These are the raw edits that the file system's operations are made of. Nothing here keeps the
+// volume consistent, so they're also the way to plant a bug for the guard to find. The guard
+// doesn't read through this module, so that a mistake here can't fool it as well.
+
+pub module
+
+import ./device {
+  Block, BlockNumber, Device, DiskError, Transaction, block_size, read_block, zero_block,
+}
+import ./file_error { FileError }
+import ./inodes { Inode, Owner, encode_owner }
+import ./layout { InodeNumber, Layout, Table, inode_size, root }
+
+pub type Draft {
+  pub readonly layout: Layout,
+  pub pending: Transaction = Transaction {},
+  // What `pending` held for each block that has been written since the last `checkpoint`.
+  undo: Map<BlockNumber, Block?> = Map(),
+  // Where the next searches of the bitmaps begin. They wrap around, so these are only hints.
+  next_block: Int = 0,
+  next_inode: Int = 0,
+}
+
+pub fn Draft.new(layout: Layout) -> Draft { Draft { layout } }
+
+// Marks the state that `roll_back` returns to.
+pub fn Draft.checkpoint(edit self) { @undo = Map() }
+
+pub fn Draft.roll_back(edit self) {
+  for number, earlier in replace(edit @undo, Map()) {
+    if earlier is some(contents) {
+      @pending.write(number, contents)
+    } else {
+      @pending.blocks.swap_remove(number)
+    }
+  }
+}
+
+// Hands over the pending transaction, and begins an empty one.
+pub fn Draft.take_pending(edit self) -> Transaction {
+  @checkpoint()
+  replace(edit @pending, Transaction {})
+}
+
+pub fn Draft.block(self, number: BlockNumber) -> Block fails DiskError uses Device {
+  @pending.blocks.get(number) else read_block(number)
+}
+
+pub fn Draft.set_block(edit self, number: BlockNumber, contents: Block) {
+  if not @undo.has(number) { @undo[number] = @pending.blocks.get(number) }
+  @pending.write(number, contents)
+}
+
+// Overwrites part of a block.
+pub fn Draft.patch(edit self, number: BlockNumber, at: Size, bytes: [u8]) fails DiskError
+    uses Device {
+  require at + bytes.size <= block_size
+
+  var contents = @block(number)
+  contents[at..at + bytes.size].copy_from(bytes)
+  @set_block(number, contents)
+}
+
+pub fn Draft.inode(self, number: InodeNumber) -> Inode fails DiskError uses Device {
+  spot = @layout.spot(:inodes, number)
+  if not @layout.has_inode(number) { fail DiskError.damaged(spot.block) }
+  block = @block(spot.block)
+  Inode.decode(block[spot.at..spot.at + inode_size]) catch _ { fail DiskError.damaged(spot.block) }
+}
+
+pub fn Draft.set_inode(edit self, number: InodeNumber, inode: Inode) fails DiskError uses Device {
+  spot = @layout.spot(:inodes, number)
+  @patch(spot.block, spot.at, inode.encode())
+}
+
+pub fn Draft.set_owner(edit self, block: BlockNumber, owner: Owner?) fails DiskError uses Device {
+  spot = @layout.spot(:owners, block)
+  @patch(spot.block, spot.at, encode_owner(owner).le_bytes())
+}
+
+pub fn Draft.set_bit(edit self, bitmap: Table, number: u32, is_set: Bool) fails DiskError
+    uses Device {
+  require bitmap.entry_bits == 1
+
+  spot = @layout.spot(bitmap, number)
+  byte = @block(spot.block)[spot.at]
+  @patch(spot.block, spot.at, [if is_set { byte | spot.mask } else { byte & ~spot.mask }])
+}
+
+// Returns a block of zeros, which is recorded as this owner's. The caller sets the pointer to it.
+pub fn Draft.allocate_block(edit self, owner: Owner) -> BlockNumber fails FileError | DiskError
+    uses Device {
+  found = @find_clear(:block_bitmap, @layout.data_start, @layout.block_count, @next_block)
+  block = found else fail FileError.no_blocks
+  @set_bit(:block_bitmap, block, true)
+  @set_owner(block, owner)
+  @set_block(block, zero_block)
+  @next_block = Int(block) + 1
+  block
+}
+
+pub fn Draft.free_block(edit self, block: BlockNumber) fails DiskError uses Device {
+  @set_bit(:block_bitmap, block, false)
+  @set_owner(block, none)
+  @next_block = min(@next_block, block)
+}
+
+pub fn Draft.allocate_inode(edit self, inode: Inode) -> InodeNumber fails FileError | DiskError
+    uses Device {
+  found = @find_clear(:inode_bitmap, root, Int(@layout.inode_count) + 1, @next_inode)
+  number = found else fail FileError.no_inodes
+  @set_bit(:inode_bitmap, number, true)
+  @set_inode(number, inode)
+  @next_inode = Int(number) + 1
+  number
+}
+
+pub fn Draft.free_inode(edit self, number: InodeNumber) fails DiskError uses Device {
+  @set_bit(:inode_bitmap, number, false)
+  @set_inode(number, Inode {})
+  @next_inode = min(@next_inode, number)
+}
+
+// Finds a clear bit in `first..end`, beginning at the hint.
+fn Draft.find_clear(self, bitmap: Table, first: Int, end: Int, hint: Int) -> u32? {
+  middle = max(first, hint)
+  @first_clear(bitmap, middle, end) else @first_clear(bitmap, first, middle)
+}
+
+fn Draft.first_clear(self, bitmap: Table, from: Int, end: Int) -> u32? {
+  var number = from
+  while number < end {
+    decreases end - number
+
+    spot = @layout.spot(bitmap, u32(number))
+    block = @block(spot.block)
+    for at in spot.at - spot.at % 8..block_size by 8 {
+      clear = ~block.load_le64(at) >> (number % 64)
+      if clear != 0 {
+        found = number + clear.trailing_zeros()
+        return if found < end { u32(found) } else { none }
+      }
+
+      number += 64 - number % 64
+    }
+  }
+
+  none
+}

@@ -1,0 +1,12 @@
+// Why the file system wouldn't do an operation.
+
+pub module
+
+pub table FileError | description: Str {
+  no_blocks         | "the volume has no free blocks"
+  no_inodes         | "the volume has no free inodes"
+}
+
+pub FileError is Shown {
+  fn text(self) -> Text { @description }
+}
