@@ -1,0 +1,181 @@
+// The tree of blocks under an inode, and a file's bytes in it.
+
+import ../device { BlockNumber, DiskError, block_size, zero_block }
+import ../draft { Draft }
+import ../file_error { FileError }
+import ../inodes {
+  Inode, Owner, inode_pointers, inode_slot, max_file_size, no_block, pointers_per_block,
+}
+import ../layout { InodeNumber }
+
+// Returns the block that's at this index of an inode, or none for a hole.
+pub fn find_block(draft: Draft, number: InodeNumber, inode: Inode, index: Int) -> BlockNumber? {
+  slot = inode_slot(index)
+  var owner = Owner.in_inode(number, inode.kind, slot)
+  var block = try follow(draft, inode.pointers[slot])
+  while owner.level > 0 {
+    decreases owner.level
+
+    child = owner.slot_toward(index)
+    block = try follow(draft, draft.block(block).load_le32(4 * child))
+    owner = owner.child(child)
+  }
+
+  block
+}
+
+// The same, but it fills a hole with a block of zeros. The caller saves the inode.
+pub fn ensure_block(
+  edit draft: Draft,
+  number: InodeNumber,
+  edit inode: Inode,
+  index: Int,
+) -> BlockNumber {
+  slot = inode_slot(index)
+  var owner = Owner.in_inode(number, inode.kind, slot)
+  var block = follow(draft, inode.pointers[slot]) else draft.allocate_block(owner)
+  inode.pointers[slot] = block
+  while owner.level > 0 {
+    decreases owner.level
+
+    child = owner.slot_toward(index)
+    owner = owner.child(child)
+    block = follow(draft, draft.block(block).load_le32(4 * child)) else {
+      fresh = draft.allocate_block(owner)
+      draft.patch(block, 4 * child, fresh.le_bytes())
+      fresh
+    }
+  }
+
+  block
+}
+
+fn follow(draft: Draft, pointer: BlockNumber) -> BlockNumber? {
+  if pointer == no_block { return none }
+  if not draft.layout.is_data(pointer) { fail DiskError.damaged(pointer) }
+  pointer
+}
+
+// Lists every block of an inode, indirect ones too, with its position.
+pub fn all_blocks(draft: Draft, number: InodeNumber, inode: Inode) -> List<(Owner, BlockNumber)> {
+  var found = List<(Owner, BlockNumber)>()
+  for slot, pointer in inode.pointers {
+    collect(draft, Owner.in_inode(number, inode.kind, slot), pointer, edit found)
+  }
+
+  found
+}
+
+fn collect(
+  draft: Draft,
+  owner: Owner,
+  pointer: BlockNumber,
+  edit found: List<(Owner, BlockNumber)>,
+) {
+  decreases owner.level
+
+  block = follow(draft, pointer) else return
+  found.push((owner, block))
+  if owner.level == 0 { return }
+  pointers = draft.block(block)
+  for slot in 0..pointers_per_block {
+    collect(draft, owner.child(slot), pointers.load_le32(4 * slot), edit found)
+  }
+}
+
+// Frees an inode's blocks from this index on. The caller saves the inode.
+pub fn free_from(edit draft: Draft, number: InodeNumber, edit inode: Inode, index: Int) {
+  for slot in 0..inode_pointers {
+    owner = Owner.in_inode(number, inode.kind, slot)
+    inode.pointers[slot] = prune(edit draft, owner, inode.pointers[slot], index)
+  }
+}
+
+// Returns what the pointer should become.
+fn prune(edit draft: Draft, owner: Owner, pointer: BlockNumber, index: Int) -> BlockNumber {
+  decreases owner.level
+
+  if owner.end() <= index { return pointer }
+  block = follow(draft, pointer) else return no_block
+  is_kept = owner.index < index
+  if owner.level > 0 {
+    var pointers = draft.block(block)
+    for slot in 0..pointers_per_block {
+      child = prune(edit draft, owner.child(slot), pointers.load_le32(4 * slot), index)
+      pointers.store_le32(4 * slot, child)
+    }
+
+    if is_kept { draft.set_block(block, pointers) }
+  }
+
+  if is_kept { return block }
+  draft.free_block(block)
+  no_block
+}
+
+pub fn read(draft: Draft, number: InodeNumber, offset: Size, count: Size) -> List<u8> {
+  inode = draft.inode(number)
+  end = min(offset + count, inode.size)
+  var bytes = List<u8>(), position = offset
+  while position < end {
+    decreases end - position
+
+    at = position % block_size
+    size = min(block_size - at, end - position)
+    found = find_block(draft, number, inode, position / block_size)
+    contents = if found is some(block) { draft.block(block) } else { zero_block }
+    bytes.extend(contents[at..at + size])
+    position += size
+  }
+
+  bytes
+}
+
+pub fn write(edit draft: Draft, number: InodeNumber, offset: Size, bytes: [u8]) {
+  if bytes.is_empty() { return }
+  if offset + bytes.size > max_file_size { fail FileError.too_large }
+
+  var inode = draft.inode(number), done = 0
+  while done < bytes.size {
+    decreases bytes.size - done
+
+    at = (offset + done) % block_size
+    size = min(block_size - at, bytes.size - done)
+    block = ensure_block(edit draft, number, edit inode, (offset + done) / block_size)
+    draft.patch(block, at, bytes[done..done + size])
+    done += size
+  }
+
+  inode.size = max(inode.size, offset + bytes.size)
+  draft.set_inode(number, inode)
+}
+
+pub fn resize(edit draft: Draft, number: InodeNumber, size: Size) {
+  if size > max_file_size { fail FileError.too_large }
+
+  var inode = draft.inode(number)
+  is_shrinking = size < inode.size
+  inode.size = size
+  if is_shrinking {
+    free_from(edit draft, number, edit inode, inode.block_count())
+
+    // The rest of the last block has to read as zeros if the file grows again.
+    if find_block(draft, number, inode, size / block_size) is some(block) {
+      draft.patch(block, size % block_size, zero_block[size % block_size..])
+    }
+  }
+
+  draft.set_inode(number, inode)
+}
+
+// Exchanges two files' contents by handing their blocks over, without copying any.
+pub fn exchange(edit draft: Draft, first: InodeNumber, second: InodeNumber) {
+  (was_first, was_second) = (draft.inode(first), draft.inode(second))
+  adopt(edit draft, first, Inode { ..was_second, links: was_first.links })
+  adopt(edit draft, second, Inode { ..was_first, links: was_second.links })
+}
+
+fn adopt(edit draft: Draft, number: InodeNumber, inode: Inode) {
+  for (owner, block) in all_blocks(draft, number, inode) { draft.set_owner(block, owner) }
+  draft.set_inode(number, inode)
+}
