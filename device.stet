@@ -19,7 +19,7 @@ pub fn Transaction.write(edit self, number: BlockNumber, contents: Block) {
 
 // What lies under the guard: a journal and its disk, or a MemoryDisk.
 pub port Device {
-  block_count() readonly -> Int
+  block_count() readonly -> u32
   read(number: BlockNumber) readonly within forever -> ok(Block) | failed
 
   // Has to store all of the transaction or none of it, even if it fails or the power does.
@@ -55,7 +55,7 @@ pub fn MemoryDisk.new(block_count: u32) -> MemoryDisk {
 }
 
 pub MemoryDisk is Device {
-  fn block_count(self) -> Int { @size }
+  fn block_count(self) -> u32 { @size }
 
   fn read(self, number: BlockNumber) -> Device.read {
     if number >= @size { return :failed }

@@ -1,0 +1,184 @@
+// A small file system. Its operations gather in one pending transaction, until `commit`.
+//
+// An operation that fails leaves the pending transaction as it was.
+
+pub module
+
+import ./device { Device, DiskError, Transaction, zero_block }
+import ./directories { Entry }
+import ./draft { Draft }
+import ./file_error { FileError }
+import ./fs/contents
+import ./fs/names
+import ./inodes { Inode, Kind }
+import ./layout { InodeNumber, Layout, LayoutError, root }
+
+// Mount a device only once at a time.
+pub unique type FileSystem {
+  // The pending transaction, and raw edits to it.
+  pub draft: Draft,
+}
+
+// How many blocks `format` clears in one transaction, so that its memory stays small.
+const format_batch = 256
+
+// Makes an empty volume that fills the device, and destroys whatever was there.
+pub fn format(inode_count: u32) fails LayoutError | FileError | DiskError uses Device {
+  layout = Layout.new(Device.block_count(), inode_count)
+
+  // The superblock is cleared first and written last, so half a volume can't be mounted.
+  for first in 0..layout.data_start by format_batch {
+    var batch = Transaction {}
+    for number in first..min(first + format_batch, layout.data_start) {
+      batch.write(u32(number), zero_block)
+    }
+
+    store_unchecked(batch)
+  }
+
+  var draft = Draft.new(layout)
+  draft.set_block(0, layout.superblock())
+  _ = draft.allocate_inode(Inode { kind: :directory, links: 1, parent: root })
+  store_unchecked(draft.pending)
+}
+
+fn store_unchecked(transaction: Transaction) {
+  if Device.commit(transaction) is not :done { fail DiskError.commit_failed }
+}
+
+pub fn mount() -> FileSystem fails LayoutError | DiskError uses Device {
+  FileSystem { draft: Draft.new(Layout.load()) }
+}
+
+pub fn FileSystem.commit(edit self) fails DiskError uses Device {
+  store_unchecked(@draft.take_pending())
+}
+
+// Forgets every operation since the last commit.
+pub fn FileSystem.abort(edit self) { _ = @draft.take_pending() }
+
+pub fn FileSystem.create_file(edit self, path: Str) fails FileError | DiskError uses Device {
+  @attempt((edit draft) => create(edit draft, path, :file))
+}
+
+pub fn FileSystem.make_directory(edit self, path: Str) fails FileError | DiskError uses Device {
+  @attempt((edit draft) => create(edit draft, path, :directory))
+}
+
+// Gives a file another name.
+pub fn FileSystem.link(edit self, path: Str, new_path: Str) fails FileError | DiskError
+    uses Device {
+  @attempt((edit draft) => {
+    number = names.file_at(draft, path)
+    (directory, name) = vacancy(draft, new_path)
+    var inode = draft.inode(number)
+    inode.links = inode.links.checked_add(1) else fail FileError.too_many_links
+    draft.set_inode(number, inode)
+    names.insert(edit draft, directory, Entry { name, inode: number, kind: :file })
+  })
+}
+
+// Removes a file's name, or an empty directory. A file is freed along with its last name.
+pub fn FileSystem.remove(edit self, path: Str) fails FileError | DiskError uses Device {
+  @attempt((edit draft) => {
+    (directory, name) = names.locate(draft, path)
+    unlink(edit draft, directory, name)
+  })
+}
+
+// Moves a file or a directory. A file may take the place of another file.
+pub fn FileSystem.rename(edit self, path: Str, new_path: Str) fails FileError | DiskError
+    uses Device {
+  @attempt((edit draft) => {
+    (from, name) = names.locate(draft, path)
+    entry = names.find(draft, from, name) else fail FileError.not_found
+    (to, new_name) = names.locate(draft, new_path)
+    if from == to and name == new_name { return }
+    if names.split_path(new_path).starts_with(names.split_path(path)) { fail FileError.into_itself }
+    if names.find(draft, to, new_name) is some(replaced) {
+      if entry.kind != :file or replaced.kind != :file { fail FileError.exists }
+      unlink(edit draft, to, new_name)
+    }
+
+    _ = names.remove(edit draft, from, name)
+    names.insert(edit draft, to, Entry { ..entry, name: new_name })
+    if entry.kind == :directory {
+      draft.set_inode(entry.inode, Inode { ..draft.inode(entry.inode), parent: to })
+    }
+  })
+}
+
+// Writes bytes into a file. Writing past its end leaves a hole, which takes no blocks.
+pub fn FileSystem.write(edit self, path: Str, offset: Size, bytes: [u8]) fails FileError | DiskError
+    uses Device {
+  @attempt((edit draft) => contents.write(edit draft, names.file_at(draft, path), offset, bytes))
+}
+
+pub fn FileSystem.resize(edit self, path: Str, size: Size) fails FileError | DiskError uses Device {
+  @attempt((edit draft) => contents.resize(edit draft, names.file_at(draft, path), size))
+}
+
+// Exchanges two files' contents. Their blocks change hands, and none is copied.
+pub fn FileSystem.exchange(edit self, path: Str, other_path: Str) fails FileError | DiskError
+    uses Device {
+  @attempt((edit draft) => {
+    contents.exchange(edit draft, names.file_at(draft, path), names.file_at(draft, other_path))
+  })
+}
+
+// Returns fewer bytes than `count` only if the file ends first.
+pub fn FileSystem.read(self, path: Str, offset: Size, count: Size) -> List<u8>
+    fails FileError | DiskError uses Device {
+  contents.read(@draft, names.file_at(@draft, path), offset, count)
+}
+
+// Returns a directory's entries, sorted by name.
+pub fn FileSystem.list(self, path: Str) -> List<Entry> fails FileError | DiskError uses Device {
+  var found = names.entries(@draft, names.directory_at(@draft, names.split_path(path)))
+  found.sort_by(entry => entry.name[..])
+  found
+}
+
+pub fn FileSystem.stat(self, path: Str) -> (InodeNumber, Inode) fails FileError | DiskError
+    uses Device {
+  number = names.resolve(@draft, names.split_path(path)).inode
+  (number, @draft.inode(number))
+}
+
+// Half an operation would be refused, and would take the rest of the transaction with it.
+fn FileSystem.attempt<E>(edit self, operation: fn(edit Draft) fails E) fails E {
+  @draft.checkpoint()
+  operation(edit @draft) catch problem {
+    @draft.roll_back()
+    fail problem
+  }
+}
+
+// Locates a path that isn't taken yet.
+fn vacancy(draft: Draft, path: Str) -> (InodeNumber, Text) {
+  (directory, name) = names.locate(draft, path)
+  if names.find(draft, directory, name) is not none { fail FileError.exists }
+  (directory, name)
+}
+
+fn create(edit draft: Draft, path: Str, kind: Kind) {
+  (directory, name) = vacancy(draft, path)
+  parent = if kind == :directory { directory } else { 0 }
+  number = draft.allocate_inode(Inode { kind, links: 1, parent })
+  names.insert(edit draft, directory, Entry { name, inode: number, kind })
+}
+
+fn unlink(edit draft: Draft, directory: InodeNumber, name: Str) {
+  entry = names.remove(edit draft, directory, name)
+  if entry.kind == :directory and not names.entries(draft, entry.inode).is_empty() {
+    fail FileError.not_empty
+  }
+
+  var inode = draft.inode(entry.inode)
+  if inode.links > 1 {
+    draft.set_inode(entry.inode, Inode { ..inode, links: inode.links - 1 })
+  } else {
+    contents.free_from(edit draft, entry.inode, edit inode, 0)
+    draft.free_inode(entry.inode)
+  }
+}
