@@ -3,7 +3,8 @@
 pub module
 
 import ./device { BlockNumber }
-import ./inodes { Inode, Owner }
+import ./directories { Entry }
+import ./inodes { Inode, Owner, no_block }
 import ./layout { InodeNumber }
 
 // For the same transaction, each list has the same order, however the blocks arrived.
@@ -12,11 +13,19 @@ pub data Changes {
   owners: List<OwnerChange> = [],
   inode_bits: List<BitChange> = [],
   inodes: List<InodeChange> = [],
+  pointers: List<PointerChange> = [],
+  added: List<EntryChange> = [],
+  removed: List<EntryChange> = [],
 }
 
 pub data BitChange { number: u32, is_set: Bool }
 pub data OwnerChange { block: BlockNumber, before: Owner?, after: Owner? }
 pub data InodeChange { number: InodeNumber, before: Inode, after: Inode }
+
+// Either side may be `no_block`. When a whole tree comes or goes, each pointer in it is listed.
+pub data PointerChange { owner: Owner, before: BlockNumber, after: BlockNumber }
+
+pub data EntryChange { directory: InodeNumber, bucket: Size, entry: Entry }
 
 // Describes the changes, one to a line.
 pub fn Changes.lines(self) -> List<Text> {
@@ -30,7 +39,23 @@ pub fn Changes.lines(self) -> List<Text> {
     )
   }
 
+  for change in @pointers {
+    lines.push(
+      "pointer in {change.owner}: {pointer_text(change.before)} -> {pointer_text(change.after)}"
+    )
+  }
+
+  for change in @removed { lines.push(change.description("loses")) }
+  for change in @added { lines.push(change.description("gains")) }
   lines
+}
+
+fn pointer_text(block: BlockNumber) -> Text {
+  if block == no_block { "none" } else { "{block}" }
+}
+
+fn EntryChange.description(self, verb: Str) -> Text {
+  "directory {@directory} {verb} the name \"{@entry.name}\" for {@entry.kind.name} {@entry.inode}"
 }
 
 fn BitChange.state(self) -> Str {

@@ -3,12 +3,12 @@
 pub module
 
 import ./device { BlockNumber }
-import ./inodes { InodeFlaw }
+import ./inodes { InodeFlaw, Owner }
 import ./layout { InodeNumber }
 
 pub type Violation = block(BlockNumber, BlockFault) | inode(InodeNumber, InodeFault)
 
-pub type BlockFault = outside_volume | superblock_changed | reserved
+pub type BlockFault = outside_volume | superblock_changed | reserved | malformed_bucket(Owner)
 
 pub type InodeFault = malformed(InodeFlaw) | reserved
 
@@ -26,6 +26,7 @@ fn BlockFault.explanation(self) -> Text {
     :outside_volume => "is written, but it's past the end of the volume"
     :superblock_changed => "is the superblock, which mustn't change"
     :reserved => "isn't in the data area, so its bit and its owner mustn't change"
+    :malformed_bucket(owner) => "belongs to {owner}, but doesn't hold well-formed entries"
   }
 }
 

@@ -1,10 +1,11 @@
 // Compares the old and new versions of a transaction's blocks, and says what changed in them.
 
 import ../changes { BitChange, Changes, InodeChange, OwnerChange }
-import ../device { Block, block_size }
+import ../device { Block, BlockNumber, block_size }
 import ../inodes { Inode, decode_owner }
 import ../layout { Layout, Table, inode_size, owner_size }
 import ../violation { Violation }
+import ./trees { compare_trees }
 import ./versions { Versions }
 
 // If there are violations, some of the transaction made no sense, and the changes leave that out.
@@ -15,7 +16,7 @@ pub fn decode(edit versions: Versions) -> Decoded {
   var numbers = versions.transaction.blocks.keys()
   numbers.sort()
 
-  var decoded = Decoded {}
+  var decoded = Decoded {}, in_data_area = List<BlockNumber>()
   for number in numbers {
     match versions.layout.region(number) {
       :outside => decoded.violations.push(:block(number, :outside_volume))
@@ -32,11 +33,11 @@ pub fn decode(edit versions: Versions) -> Decoded {
           :inodes => decoded.compare_inodes(edit versions, first, before, after)
         }
       }
-      :data_area => {}
+      :data_area => in_data_area.push(number)
     }
   }
 
-  decoded
+  compare_trees(edit versions, in_data_area, decoded)
 }
 
 fn Decoded.compare_bits(

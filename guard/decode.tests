@@ -20,6 +20,8 @@ test "a new file with one block is decoded" {
     "inode 6's size: 0 -> 5",
     "block 13 is allocated",
     "block 13's owner: nobody -> file 6 (block 0)",
+    "pointer in file 6 (block 0): none -> 13",
+    `directory 1 gains the name "c" for file 6`,
   ]
 }
 
