@@ -1,9 +1,11 @@
-// A small file system. Its operations gather in one pending transaction, until `commit`.
+// A small file system. Its operations gather in one pending transaction, which `commit` passes
+// to the guard.
 //
 // An operation that fails leaves the pending transaction as it was.
 
 pub module
 
+import ./commitguard { Guard, Refused, Report }
 import ./device { Device, DiskError, Transaction, zero_block }
 import ./directories { Entry }
 import ./draft { Draft }
@@ -17,6 +19,7 @@ import ./layout { InodeNumber, Layout, LayoutError, root }
 pub unique type FileSystem {
   // The pending transaction, and raw edits to it.
   pub draft: Draft,
+  guard: Guard,
 }
 
 // How many blocks `format` clears in one transaction, so that its memory stays small.
@@ -42,17 +45,24 @@ pub fn format(inode_count: u32) fails LayoutError | FileError | DiskError uses D
   store_unchecked(draft.pending)
 }
 
+// Only for `format`, which has no consistent volume for the guard to start from.
 fn store_unchecked(transaction: Transaction) {
   if Device.commit(transaction) is not :done { fail DiskError.commit_failed }
 }
 
 pub fn mount() -> FileSystem fails LayoutError | DiskError uses Device {
-  FileSystem { draft: Draft.new(Layout.load()) }
+  guard = Guard.open()
+  FileSystem { draft: Draft.new(guard.layout), guard }
 }
 
-pub fn FileSystem.commit(edit self) fails DiskError uses Device {
-  store_unchecked(@draft.take_pending())
+// Passes the pending transaction to the guard. Whatever happens, a new one begins, so after a
+// refusal the file system carries on from what's on the disk.
+pub fn FileSystem.commit(edit self) fails Refused | DiskError uses Device {
+  @guard.commit(@draft.take_pending())
 }
+
+// Asks the guard about the pending transaction, without committing it.
+pub fn FileSystem.check(self) -> Report fails DiskError uses Device { @guard.check(@draft.pending) }
 
 // Forgets every operation since the last commit.
 pub fn FileSystem.abort(edit self) { _ = @draft.take_pending() }

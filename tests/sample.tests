@@ -1,7 +1,9 @@
 // A small volume for tests to plant bugs in.
 
-import ../device { block_size }
+import ../commitguard { Refused }
+import ../device { Device, block_size }
 import ../filesystem { FileSystem }
+import ./full_check { check_whole_volume }
 
 pub const block_count = 200
 pub const inode_count = 20
@@ -25,4 +27,23 @@ pub fn sample_volume() -> FileSystem {
   volume.write("/docs/b", 0, "b")
   volume.commit()
   volume
+}
+
+// Commits, and returns the reasons for a refusal. A refused commit mustn't reach the device, and
+// one that passes has to leave the volume consistent.
+pub fn refusal(edit volume: FileSystem) -> List<Text> {
+  commits = Device.commit.calls.size
+  volume.commit() catch Refused(refused) {
+    expect Device.commit.calls.size == commits
+    return refused.violations.map(violation => "{violation}")
+  }
+
+  check_whole_volume(block_count, inode_count)
+  []
+}
+
+pub fn set_pointer(edit volume: FileSystem, number: u32, slot: Int, block: u32) {
+  var inode = volume.draft.inode(number)
+  inode.pointers[slot] = block
+  volume.draft.set_inode(number, inode)
 }

@@ -1,0 +1,41 @@
+import ./device { MemoryDisk }
+import ./tests/sample { block_count, sample_volume }
+
+with Device = MemoryDisk.new(block_count)
+
+test "a refusal leaves the disk as it was, and the file system carries on from there" {
+  var volume = sample_volume()
+  stored = copy Device.blocks
+  volume.write("/a", 0, "changed")
+  volume.draft.free_block(12)
+  expect volume.commit() fails Refused { .. }
+  expect Device.blocks == stored
+
+  expect volume.read("/a", 0, 5) == "first".bytes
+  volume.create_file("/c")
+  expect volume.commit() succeeds
+}
+
+test "a transaction that couldn't be checked isn't stored" {
+  var volume = sample_volume()
+  volume.create_file("/c")
+  commits = Device.commit.calls.size
+  Device.read.answer_next(each(:failed, :canceled, :malformed))
+  expect volume.commit() fails DiskError.read_failed(_)
+  expect Device.commit.calls.size == commits
+}
+
+test "a commit that the device doesn't confirm is reported" {
+  var volume = sample_volume()
+  volume.create_file("/c")
+  Device.commit.answer_next(each(:failed, :canceled, :malformed))
+  expect volume.commit() fails DiskError.commit_failed
+}
+
+test "damage that's already on the disk isn't blamed on the transaction" {
+  var volume = sample_volume()
+  volume.draft.set_owner(12, none)
+  expect Device.commit(volume.draft.take_pending()) == :done
+  volume.remove("/docs/b")
+  expect volume.commit() fails DiskError.damaged(12)
+}
