@@ -9,6 +9,7 @@ import ./changes { Changes }
 import ./device { Device, DiskError, Transaction }
 import ./guard/block_rules { check_blocks }
 import ./guard/decode { decode }
+import ./guard/link_rules { check_links }
 import ./guard/versions { Versions }
 import ./layout { Layout, LayoutError }
 import ./violation { Violation }
@@ -42,6 +43,7 @@ pub fn Guard.check(self, transaction: Transaction) -> Report fails DiskError use
   // With some of the changes missing, the rules would blame the ones that are there.
   if not report.violations.is_empty() { return report }
   check_blocks(edit versions, report.changes, edit report.violations)
+  check_links(edit versions, report.changes, edit report.violations)
   report
 }
 

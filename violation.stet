@@ -4,11 +4,16 @@ pub module
 
 import ./changes { owner_text }
 import ./device { BlockNumber }
-import ./inodes { InodeFlaw, Owner }
+import ./inodes { InodeFlaw, Kind, Owner }
 import ./layout { InodeNumber }
 
-pub type Violation = block(BlockNumber, BlockFault) | inode(InodeNumber, InodeFault)
+// An entry is known by its directory and its name.
+pub type Violation =
+  | block(BlockNumber, BlockFault)
+  | inode(InodeNumber, InodeFault)
+  | entry(InodeNumber, Text, EntryFault)
 
+// Where a fault holds two owners, the new or recorded one comes first.
 pub type BlockFault =
   | outside_volume
   | superblock_changed
@@ -23,13 +28,28 @@ pub type BlockFault =
   | never_referenced
   | wrong_owner(Owner?, Owner?)
 
-pub type InodeFault = malformed(InodeFlaw) | reserved
+// An Int is a number of names. Where a fault holds two numbers, the recorded one comes first.
+pub type InodeFault =
+  | malformed(InodeFlaw)
+  | reserved
+  | root_changed
+  | marked_allocated
+  | marked_free
+  | free_but_named(Int)
+  | kind_changed(Int)
+  | orphaned
+  | wrong_link_count(u16, Int)
+  | linked_directory(Int)
+  | wrong_parent(InodeNumber, InodeNumber)
+
+pub type EntryFault = no_such_inode(InodeNumber) | wrong_kind(InodeNumber, Kind)
 
 pub Violation is Shown {
   fn text(self) -> Text {
     match self {
       :block(number, fault) => "block {number} {fault.explanation()}"
       :inode(number, fault) => "inode {number} {fault.explanation()}"
+      :entry(directory, name, fault) => "\"{name}\" in directory {directory} {fault.explanation()}"
     }
   }
 }
@@ -57,5 +77,23 @@ fn InodeFault.explanation(self) -> Text {
   match self {
     :malformed(flaw) => flaw.description
     :reserved => "doesn't exist, so its bit and its record mustn't change"
+    :root_changed => "is the root, which has to stay a directory that's its own parent"
+    :marked_allocated => "is free, but it's marked as allocated"
+    :marked_free => "is in use, but it's marked as free"
+    :free_but_named(names) => "is free, but it has {names.with_noun("name", "names")}"
+    :kind_changed(names) =>
+      "changes its kind, but it keeps {names.with_noun("old name", "old names")}"
+    :orphaned => "is in use, but it has no name"
+    :wrong_link_count(links, names) =>
+      "has a link count of {links}, but {names.with_noun("name", "names")}"
+    :linked_directory(names) => "is a directory, but it has {names} names"
+    :wrong_parent(recorded, actual) => "has {recorded} as its parent, but its name is in {actual}"
+  }
+}
+
+fn EntryFault.explanation(self) -> Text {
+  match self {
+    :no_such_inode(number) => "names inode {number}, which doesn't exist"
+    :wrong_kind(number, kind) => "has the wrong kind, since inode {number} is a {kind.name}"
   }
 }
