@@ -10,6 +10,7 @@ import ./device { Device, DiskError, Transaction }
 import ./guard/block_rules { check_blocks }
 import ./guard/decode { decode }
 import ./guard/link_rules { check_links }
+import ./guard/shape_rules { check_shape }
 import ./guard/versions { Versions }
 import ./layout { Layout, LayoutError }
 import ./violation { Violation }
@@ -44,6 +45,10 @@ pub fn Guard.check(self, transaction: Transaction) -> Report fails DiskError use
   if not report.violations.is_empty() { return report }
   check_blocks(edit versions, report.changes, edit report.violations)
   check_links(edit versions, report.changes, edit report.violations)
+  if report.violations.is_empty() {
+    check_shape(edit versions, report.changes, edit report.violations)
+  }
+
   report
 }
 

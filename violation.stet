@@ -41,8 +41,14 @@ pub type InodeFault =
   | wrong_link_count(u16, Int)
   | linked_directory(Int)
   | wrong_parent(InodeNumber, InodeNumber)
+  | own_ancestor
+  | block_past_end(Size, BlockNumber)
 
-pub type EntryFault = no_such_inode(InodeNumber) | wrong_kind(InodeNumber, Kind)
+pub type EntryFault =
+  | no_such_inode(InodeNumber)
+  | wrong_kind(InodeNumber, Kind)
+  | wrong_bucket(Size)
+  | duplicate
 
 pub Violation is Shown {
   fn text(self) -> Text {
@@ -88,6 +94,8 @@ fn InodeFault.explanation(self) -> Text {
       "has a link count of {links}, but {names.with_noun("name", "names")}"
     :linked_directory(names) => "is a directory, but it has {names} names"
     :wrong_parent(recorded, actual) => "has {recorded} as its parent, but its name is in {actual}"
+    :own_ancestor => "is its own ancestor, so it's cut off from the root"
+    :block_past_end(size, block) => "has a size of {size}, but it holds block {block} past that"
   }
 }
 
@@ -95,5 +103,7 @@ fn EntryFault.explanation(self) -> Text {
   match self {
     :no_such_inode(number) => "names inode {number}, which doesn't exist"
     :wrong_kind(number, kind) => "has the wrong kind, since inode {number} is a {kind.name}"
+    :wrong_bucket(bucket) => "is in bucket {bucket}, where a lookup won't find it"
+    :duplicate => "is there more than once"
   }
 }
