@@ -51,7 +51,7 @@ fn first_past(edit versions: Versions, owner: Owner, block: BlockNumber, end: In
 
   if block == no_block or owner.end() <= end { return none }
   if owner.index >= end { return block }
-  pointers = versions.block(:after, block)
+  pointers = versions.block(:after, follow(versions, block))
   for slot in owner.slot_toward(end)..pointers_per_block {
     child = pointers.load_le32(4 * slot)
     if child != no_block
@@ -108,7 +108,7 @@ fn name_fault(edit versions: Versions, change: EntryChange) -> EntryFault? {
   var count = 0
   for index in buckets {
     block = find_bucket(edit versions, change.directory, directory, index) else continue
-    count += versions.inspect(:after, block, bucket => {
+    count += versions.inspect(:after, follow(versions, block), bucket => {
       entries = decode_bucket(bucket) catch _ { fail DiskError.damaged(block) }
       entries.count(entry => entry.name == name)
     })
@@ -129,9 +129,16 @@ fn find_bucket(
     decreases owner.level
 
     child = owner.slot_toward(index)
-    block = versions.inspect(:after, block, pointers => pointers.load_le32(4 * child))
+    block =
+      versions.inspect(:after, follow(versions, block), pointers => pointers.load_le32(4 * child))
     owner = owner.child(child)
   }
 
   if block == no_block { none } else { block }
+}
+
+// The transaction's own pointers have been checked, so a bad one was on the disk already.
+fn follow(versions: Versions, pointer: BlockNumber) -> BlockNumber {
+  if not versions.layout.is_data(pointer) { fail DiskError.damaged(pointer) }
+  pointer
 }

@@ -80,3 +80,11 @@ test "a file can't gain a block past its end" {
   set_pointer(edit volume, 5, 1, volume.draft.allocate_block(Owner.in_inode(5, :file, 1)))
   expect refusal(edit volume) == ["inode 5 has a size of 1, but it holds block 13 past that"]
 }
+
+test "a wild pointer that was already on the disk is reported as damage" {
+  var volume = sample_volume()
+  set_pointer(edit volume, 4, 9, 5000)
+  expect Device.commit(volume.draft.take_pending()) == :done
+  volume.draft.set_inode(4, Inode { ..volume.draft.inode(4), size: 9 * block_size + 1 })
+  expect volume.commit() fails DiskError.damaged(5000)
+}
