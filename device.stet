@@ -20,7 +20,7 @@ pub fn Transaction.write(edit self, number: BlockNumber, contents: Block) {
 // What lies under the guard: a journal and its disk, or a MemoryDisk.
 pub port Device {
   block_count() readonly -> u32
-  read(number: BlockNumber) readonly within forever -> ok(Block) | failed
+  read(number: BlockNumber) within forever -> ok(Block) | failed
 
   // Has to store all of the transaction or none of it, even if it fails or the power does.
   commit(transaction: Transaction) keeps within forever -> done | failed

@@ -1,0 +1,83 @@
+// What a check reads depends on the transaction, and not on how much is on the volume.
+
+import ../device { Device, MemoryDisk, block_size }
+import ../filesystem { FileSystem }
+import ../fs/contents
+import ./sample { set_pointer }
+
+with Device = MemoryDisk.new(100_000)
+
+fn empty_volume() -> FileSystem {
+  filesystem.format(5000)
+  filesystem.mount()
+}
+
+fn reads_to_check(volume: FileSystem) -> Int {
+  before = Device.read.calls.size
+  _ = volume.check()
+  Device.read.calls.size - before
+}
+
+test "opening a volume reads only its superblock" {
+  filesystem.format(5000)
+  before = Device.read.calls.size
+  _ = filesystem.mount()
+  expect Device.read.calls[before..].map(call => call.args.number) == [0]
+}
+
+test "a small write takes the same reads, however full the volume and large the file" {
+  var volume = empty_volume()
+  volume.create_file("/log")
+  volume.write("/log", 0, List.filled(each(300, 3000) * block_size, u8(1)))
+  volume.commit()
+  volume.write("/log", volume.stat("/log").1.size, "one more line")
+
+  // Two bitmaps, the inode, two indirect blocks, and the owners of the lower one and the new block.
+  expect reads_to_check(volume) == 7
+}
+
+test "a new name is checked without reading its whole directory" {
+  set_time_limit(120s)
+  var volume = empty_volume()
+  volume.create_file("/file")
+  for number in 0..600 { volume.link("/file", "{number}".pad_start(240, 'n')) }
+  volume.commit()
+  volume.create_file("/new")
+  expect contents.all_blocks(volume.draft, 1, volume.draft.inode(1)).size > 200
+  expect reads_to_check(volume) <= 12
+}
+
+test "only a directory that moves has its ancestors read" {
+  var volume = empty_volume(), path = ""
+  for _ in 0..160 {
+    path += "/d"
+    volume.make_directory(path)
+  }
+
+  volume.make_directory("/other")
+  volume.commit()
+  volume.make_directory("{path}/new")
+  expect reads_to_check(volume) <= 5
+
+  volume.commit()
+  volume.rename("/other", "{path}/other")
+
+  // The ancestors fill 11 blocks of inodes. Then there are two bitmaps, the root's bucket, and the
+  // owners of that bucket and the new one.
+  expect reads_to_check(volume) == 11 + 5
+}
+
+test "a bug that drops a large file's tree doesn't have the guard walk it" {
+  var volume = empty_volume()
+  volume.create_file("/sparse")
+  for index in 1..200 {
+    volume.write("/sparse", (265 + 256 * index) * block_size, "x")
+  }
+
+  volume.commit()
+  set_pointer(edit volume, 2, 10, 0)
+  expect not volume.check().violations.is_empty()
+
+  // The inode, the top indirect block, and the records of the blocks that it points to.
+  expect reads_to_check(volume) <= 8
+}
