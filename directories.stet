@@ -77,6 +77,24 @@ pub fn decode_bucket(bucket: [u8]) -> List<StoredEntry> fails MalformedBucket {
   entries
 }
 
+// Counts the entries that have this name. It's for buckets that are known to be well formed, and is
+// several times as fast as decoding one, since it looks at little more than the names' sizes.
+pub fn count_named(bucket: [u8], name: Str) -> Int fails MalformedBucket {
+  require bucket.size == block_size
+
+  var count = 0, at = 0
+  while at <= block_size - header_size and bucket.load_le32(at) != 0 {
+    decreases block_size - at
+
+    end = at + header_size + bucket[at + 5]
+    if end > block_size { fail MalformedBucket {} }
+    if bucket[at + header_size..end] == name.bytes { count += 1 }
+    at = end
+  }
+
+  count
+}
+
 // Returns the bucket with one more entry, or none if there's no room for it.
 pub fn with_entry(bucket: Block, entry: Entry) -> Block? fails MalformedBucket {
   require entry.name.size <= max_name_size

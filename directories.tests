@@ -17,6 +17,7 @@ test "entries read back, and one can be taken from among them" {
   expect decode_bucket(bucket).map(stored => stored.entry()) == entries
   expect without_entry(bucket, "café") == bucket_of([entries[0], entries[2]])
   expect without_entry(bucket, "caf") is none
+  expect count_named(bucket, "café") == 1 and count_named(bucket, "caf") == 0
 }
 
 test "a bucket can be filled to its last byte" {
@@ -36,6 +37,7 @@ test "a damaged bucket isn't decoded" {
 test "a name can't run off the end of its bucket" {
   var bucket = bucket_of(["a", "b", "c", "d"].map(letter => file(letter.repeat(250))))
   bucket[3 * 256 + 5] = 251
+  expect count_named(bucket, "a") fails MalformedBucket {}
   expect decode_bucket(bucket) fails MalformedBucket {}
 }
 

@@ -2,7 +2,7 @@
 
 import ../device { BlockNumber, DiskError }
 import ../directories {
-  Entry, buckets_for, decode_bucket, is_valid_name, with_entry, without_entry,
+  Entry, buckets_for, count_named, decode_bucket, is_valid_name, with_entry, without_entry,
 }
 import ../draft { Draft }
 import ../file_error { FileError }
@@ -55,6 +55,8 @@ fn search(draft: Draft, directory: InodeNumber, name: Str) -> (BlockNumber, Entr
   for index in buckets_for(name) {
     block = find_block(draft, directory, inode, index) else continue
     bucket = draft.block(block)
+    count = count_named(bucket, name) catch _ { fail DiskError.damaged(block) }
+    if count == 0 { continue }
     stored = decode_bucket(bucket) catch _ { fail DiskError.damaged(block) }
     if stored.first_where(entry => entry.name == name) is some(found) {
       return (block, found.entry())

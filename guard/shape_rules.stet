@@ -3,7 +3,7 @@
 
 import ../changes { Changes, EntryChange }
 import ../device { BlockNumber, DiskError }
-import ../directories { buckets_for, decode_bucket }
+import ../directories { buckets_for, count_named }
 import ../inodes { Inode, Owner, inode_slot, no_block, pointers_per_block }
 import ../layout { InodeNumber, root }
 import ../violation { EntryFault, Violation }
@@ -109,8 +109,7 @@ fn name_fault(edit versions: Versions, change: EntryChange) -> EntryFault? {
   for index in buckets {
     block = find_bucket(edit versions, change.directory, directory, index) else continue
     count += versions.inspect(:after, follow(versions, block), bucket => {
-      entries = decode_bucket(bucket) catch _ { fail DiskError.damaged(block) }
-      entries.count(entry => entry.name == name)
+      count_named(bucket, name) catch _ { fail DiskError.damaged(block) }
     })
   }
 
