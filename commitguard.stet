@@ -55,6 +55,25 @@ pub fn Guard.check(self, transaction: Transaction) -> Report fails DiskError use
 // Stores a transaction, unless it would break the volume.
 pub fn Guard.commit(edit self, transaction: Transaction) fails Refused | DiskError
     uses Device.read, Device.commit {
+  // The device gets only the transaction that was checked, and only if nothing was wrong with it.
+  claim before Device.commit(stored) {
+    identical(stored, transaction)
+      and last Guard.check(_, checked) returned verdict
+      and identical(checked, transaction)
+      and verdict.violations.is_empty()
+  }
+
+  // A refusal gives a reason and changes nothing, and a sound transaction is always passed on.
+  claim if fails Refused(refused) {
+    not refused.violations.is_empty() and Device.commit never called
+  }
+
+  claim after Guard.check returned verdict {
+    not verdict.violations.is_empty() or Device.commit called
+  }
+
+  claim succeeds == (Device.commit returned :done)
+
   report = @check(transaction)
   if not report.violations.is_empty() { fail Refused { violations: report.violations } }
   if Device.commit(transaction) is not :done { fail DiskError.commit_failed }

@@ -55,6 +55,27 @@ pub fn check_blocks(edit versions: Versions, changes: Changes, edit violations: 
 }
 
 fn block_fault(facts: BlockFacts) -> BlockFault? {
+  require facts.old_owner is not none or not facts.tally.is_released
+  require facts.tally.gained is not none or facts.tally.gained_again is none
+
+  spec was_allocated = facts.old_owner is not none
+  spec gained = Int(facts.tally.gained is not none) + Int(facts.tally.gained_again is not none)
+  spec pointers = Int(was_allocated) - Int(facts.tally.is_released) + gained
+
+  // A newly referenced block is newly allocated, or is handed over by the one owner that it had.
+  claim if result is none and gained > 0 {
+    gained == 1 and facts.is_allocated and (not was_allocated or facts.tally.is_released)
+  }
+
+  // No block is left shared, leaked, or free while it's in use.
+  claim if result is none { pointers == Int(facts.is_allocated) }
+
+  // And nothing else is refused, as long as the owner table names the pointer that's left.
+  claim (result is none)
+    == (pointers == Int(facts.is_allocated)
+      and facts.new_owner
+        == if pointers == 0 { none } else { facts.tally.gained else facts.old_owner })
+
   tally = facts.tally
   staying = if tally.is_released { none } else { facts.old_owner }
   if tally.gained is some(gainer) {

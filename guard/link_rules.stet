@@ -51,6 +51,20 @@ pub fn check_links(edit versions: Versions, changes: Changes, edit violations: L
 }
 
 fn inode_fault(facts: InodeFacts) -> InodeFault? {
+  spec name_count = facts.before.links + facts.tally.added - facts.tally.removed
+  spec is_in_use = facts.after.kind != :free
+
+  // An inode is in use, and marked so, exactly when it has a name, and then it counts its names.
+  claim if result is none {
+    is_in_use == (name_count != 0) and is_in_use == facts.is_allocated
+  }
+
+  claim if result is none and is_in_use { facts.after.links == name_count }
+
+  // A directory has one name, and the root is never lost.
+  claim if result is none and facts.after.kind == :directory { name_count == 1 }
+  claim if result is none and facts.is_root { facts.after.kind == :directory }
+
   (before, after) = (facts.before, facts.after)
   kept = Int(before.links) - facts.tally.removed
   names = kept + facts.tally.added
