@@ -13,3 +13,22 @@
 3. A refused transaction changes nothing on disk, and the refusal says why.
 4. A transaction from correct operations always passes, in whatever order its blocks arrive.
 5. A check reads the transaction and a few related blocks. It never scans the volume.
+
+## Other rules
+- Blocks are 1 KiB. A volume has fewer than 2^32 blocks and inodes, a file holds a little over
+  16 GiB and has up to 65,535 names, and a name is 1 to 255 bytes of UTF-8.
+- Every path starts at the root, and extra slashes are ignored. `.` and `..` are refused.
+- A directory turns a name away if all 12 of its buckets are full, which can take as few as 36 long names
+  whose hashes collide with it. A directory keeps its blocks until it's removed.
+- `rename` replaces a file with a file, and never replaces a directory. If both paths are names of
+  one file, the first name goes.
+- An operation that fails leaves the pending transaction as it was. A commit that fails, for any
+  reason, drops all of the operations since the last one.
+- A write to a free block passes, as does a write that changes nothing, or a file block that is
+  allocated and never written.
+- A refusal lists the violations from the first of three stages that finds any: blocks that can't be
+  decoded; pointers, bits and link counts; and then sizes, loops and names' places. A leaked tree
+  that's much larger than its transaction is only listed in part.
+- If a check runs into damage that was already on the disk, it fails with `damaged` and stores
+  nothing. It doesn't look for such damage, and it isn't a way to repair a volume.
+- `format` is the only write that doesn't go through the guard.
