@@ -19,8 +19,8 @@ pub type Draft {
   // What `pending` held for each block that has been written since the last `checkpoint`.
   undo: Map<BlockNumber, Block?> = Map(),
   // Where the next searches of the bitmaps begin. They wrap around, so these are only hints.
-  next_block: Int = 0,
-  next_inode: Int = 0,
+  internal next_block: Int = 0,
+  internal next_inode: Int = 0,
 }
 
 pub fn Draft.new(layout: Layout) -> Draft { Draft { layout } }

@@ -7,9 +7,7 @@ import ../device { Device, DiskError, MemoryDisk, Transaction }
 import ../filesystem { FileSystem }
 import ./bugs { find_targets, plant_bug }
 import ./full_check { Broken, check_whole_volume }
-import ./workload { block_count, inode_count, perform_random }
-
-with Device = MemoryDisk.new(block_count)
+import ./workload { Shape, perform_random }
 
 // Shows the disk as a transaction would leave it.
 type Preview { transaction: Transaction }
@@ -27,13 +25,15 @@ Preview is Device {
 }
 
 // What the whole-volume check would find wrong after this transaction.
-fn harm(transaction: Transaction) -> Text? {
-  if transaction.blocks.any((number, _) => number >= block_count) {
+fn harm(shape: Shape, transaction: Transaction) -> Text? {
+  if transaction.blocks.any((number, _) => number >= shape.block_count) {
     return "a write is off the disk"
   }
 
   with Device = Preview { transaction } {
-    check_whole_volume(block_count, inode_count) catch Broken(broken) { return broken.why }
+    check_whole_volume(shape.block_count, shape.inode_count) catch Broken(broken) {
+      return broken.why
+    }
   }
 
   none
@@ -46,8 +46,8 @@ fn shuffled(transaction: Transaction, edit rng: Rng) -> Transaction {
   reordered
 }
 
-fn used_volume(edit rng: Rng) -> FileSystem {
-  filesystem.format(inode_count)
+fn used_volume(shape: Shape, edit rng: Rng) -> FileSystem {
+  filesystem.format(shape.inode_count)
   var volume = filesystem.mount()
   perform_random(edit volume, edit rng, 5 + rng.below(40))
   volume.commit()
@@ -56,59 +56,71 @@ fn used_volume(edit rng: Rng) -> FileSystem {
 
 test "correct operations pass, however they're grouped and their blocks arrive" (seed: u32) {
   set_time_limit(120s)
-  var rng = random.new(seed), volume = used_volume(edit rng), guard = Guard.open()
-  for _ in 0..25 {
-    perform_random(edit volume, edit rng, [1, 2, 5, 20][rng.below(4)])
-    guard.commit(shuffled(volume.draft.take_pending(), edit rng))
-    check_whole_volume(block_count, inode_count)
+  shape = each(Shape.all)
+  with Device = MemoryDisk.new(shape.block_count) {
+    var rng = random.new(seed), volume = used_volume(shape, edit rng), guard = Guard.open()
+    for _ in 0..shape.rounds(25) {
+      perform_random(edit volume, edit rng, [1, 2, 5, 20][rng.below(4)])
+      guard.commit(shuffled(volume.draft.take_pending(), edit rng))
+      check_whole_volume(shape.block_count, shape.inode_count)
+    }
   }
 }
 
 test "the guard refuses exactly the transactions that would break the volume" (seed: u32) {
   set_time_limit(120s)
-  var rng = random.new(seed), volume = used_volume(edit rng), guard = Guard.open()
-  for _ in 0..120 {
-    perform_random(edit volume, edit rng, rng.below(4))
-    targets = find_targets(volume.draft)
-    for _ in 0..[1, 1, 1, 2, 3][rng.below(5)] { plant_bug(edit volume.draft, edit rng, targets) }
+  shape = each(Shape.all)
+  with Device = MemoryDisk.new(shape.block_count) {
+    var rng = random.new(seed), volume = used_volume(shape, edit rng), guard = Guard.open()
+    for _ in 0..shape.rounds(120) {
+      perform_random(edit volume, edit rng, rng.below(4))
+      targets = find_targets(volume.draft)
+      for _ in 0..[1, 1, 1, 2, 3][rng.below(5)] { plant_bug(edit volume.draft, edit rng, targets) }
 
-    transaction = volume.draft.take_pending()
-    report = guard.check(transaction)
-    expect guard.check(shuffled(transaction, edit rng)) == report
+      transaction = volume.draft.take_pending()
+      report = guard.check(transaction)
+      expect guard.check(shuffled(transaction, edit rng)) == report
 
-    stored = copy Device.blocks
-    if harm(transaction) is none {
-      expect report.violations == []
-      guard.commit(transaction)
-    } else {
-      expect guard.commit(transaction) fails Refused { .. }
-      expect Device.blocks == stored
+      stored = copy Device.blocks
+      if harm(shape, transaction) is none {
+        expect report.violations == []
+        guard.commit(transaction)
+      } else {
+        expect guard.commit(transaction) fails Refused { .. }
+        expect Device.blocks == stored
+      }
     }
   }
 }
 
 test "two file systems that overlook each other's commits can't break the volume" (seed: u32) {
   set_time_limit(120s)
-  var rng = random.new(seed), first = used_volume(edit rng), second = filesystem.mount()
-  for _ in 0..10 {
-    perform_random(edit first, edit rng, 2)
-    perform_random(edit second, edit rng, 2)
-    first.commit()
-    is_harmless = harm(second.draft.pending) is none
-    expect second.check().violations.is_empty() == is_harmless
-    second.commit() catch Refused(_) {}
-    check_whole_volume(block_count, inode_count)
+  shape = each(Shape.all)
+  with Device = MemoryDisk.new(shape.block_count) {
+    var rng = random.new(seed), first = used_volume(shape, edit rng), second = filesystem.mount()
+    for _ in 0..shape.rounds(10) {
+      perform_random(edit first, edit rng, 2)
+      perform_random(edit second, edit rng, 2)
+      first.commit()
+      is_harmless = harm(shape, second.draft.pending) is none
+      expect second.check().violations.is_empty() == is_harmless
+      second.commit() catch Refused(_) {}
+      check_whole_volume(shape.block_count, shape.inode_count)
+    }
   }
 }
 
 test "a check of a volume that's already damaged ends without a panic" (seed: u32) {
   set_time_limit(120s)
-  var rng = random.new(seed), volume = used_volume(edit rng), guard = Guard.open()
-  targets = find_targets(volume.draft)
-  for _ in 0..60 {
-    for _ in 0..2 { plant_bug(edit volume.draft, edit rng, targets) }
-    transaction = volume.draft.take_pending()
-    _ = guard.check(transaction) catch DiskError(problem) { expect problem is :damaged(_) }
-    _ = Device.commit(transaction)
+  shape = each(Shape.all)
+  with Device = MemoryDisk.new(shape.block_count) {
+    var rng = random.new(seed), volume = used_volume(shape, edit rng), guard = Guard.open()
+    targets = find_targets(volume.draft)
+    for _ in 0..shape.rounds(60) {
+      for _ in 0..2 { plant_bug(edit volume.draft, edit rng, targets) }
+      transaction = volume.draft.take_pending()
+      _ = guard.check(transaction) catch DiskError(problem) { expect problem is :damaged(_) }
+      _ = Device.commit(transaction)
+    }
   }
 }

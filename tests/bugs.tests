@@ -9,23 +9,29 @@ import ../draft { Draft }
 import ../fs/contents
 import ../fs/names
 import ../inodes { Inode, Kind, Owner }
-import ./workload { block_count, inode_count, random_name }
+import ./workload { near_an_edge, random_name }
 
 // What's on the volume before any bug, for the bugs to choose from.
 pub data Targets {
-  directories: List<u32> = [1],
+  inodes: List<u32> = [1],
+  directories: List<u32> = [],
   entries: List<(u32, Entry)> = [],
   blocks: List<(Owner, u32)> = [],
 }
 
 pub fn find_targets(draft: Draft) -> Targets {
   var targets = Targets {}
-  for number in 1..=inode_count {
-    inode = draft.inode(u32(number))
-    targets.blocks.append(contents.all_blocks(draft, u32(number), inode))
+  var next = 0
+  while targets.inodes.get(next) is some(number) {
+    next += 1
+    inode = draft.inode(number)
+    targets.blocks.append(contents.all_blocks(draft, number, inode))
     if inode.kind != :directory { continue }
-    targets.directories.push_unique(u32(number))
-    for entry in names.entries(draft, u32(number)) { targets.entries.push((u32(number), entry)) }
+    targets.directories.push(number)
+    for entry in names.entries(draft, number) {
+      targets.entries.push((number, entry))
+      targets.inodes.push_unique(entry.inode)
+    }
   }
 
   targets
@@ -34,11 +40,12 @@ pub fn find_targets(draft: Draft) -> Targets {
 // A bug may also stop halfway, as when it finds the volume full or trips over an earlier bug.
 pub fn plant_bug(edit draft: Draft, edit rng: Rng, targets: Targets) {
   {
-    match rng.below(10) {
-      0 => lose_or_misplace_write(edit draft, edit rng)
+    match rng.below(11) {
+      0 => lose_or_misplace_write(edit draft, edit rng, targets)
       1 | 2 => scribble(edit draft, edit rng, targets)
-      3 => change_field(edit draft, edit rng)
-      4..=6 => move_block(edit draft, edit rng, targets)
+      3 => change_field(edit draft, edit rng, targets)
+      4 => change_entry(edit draft, edit rng, targets)
+      5..=7 => move_block(edit draft, edit rng, targets)
       else => move_name(edit draft, edit rng, targets)
     }
   } catch _ {}
@@ -46,15 +53,22 @@ pub fn plant_bug(edit draft: Draft, edit rng: Rng, targets: Targets) {
 
 fn usually(edit rng: Rng) -> Bool { rng.chance(0.85) }
 
-fn any_inode(edit rng: Rng) -> u32 { u32(1 + rng.below(inode_count)) }
+// Most of a wide volume is free, so these favor what's in use.
+fn any_inode(draft: Draft, edit rng: Rng, targets: Targets) -> u32 {
+  other = max(1, near_an_edge(edit rng, draft.layout.inode_count + 1))
+  if rng.chance(0.5) { other } else { rng.choice(targets.inodes) else other }
+}
 
-fn any_block(edit rng: Rng) -> u32 { u32(rng.below(block_count + 2)) }
+fn any_block(draft: Draft, edit rng: Rng, targets: Targets) -> u32 {
+  other = near_an_edge(edit rng, draft.layout.block_count + 2)
+  if rng.chance(0.6) { other } else { rng.choice(targets.blocks)?.1 else other }
+}
 
-fn lose_or_misplace_write(edit draft: Draft, edit rng: Rng) {
+fn lose_or_misplace_write(edit draft: Draft, edit rng: Rng, targets: Targets) {
   number = rng.choice(draft.pending.blocks.keys()) else return
   lost = draft.block(number)
   if usually(edit rng) { draft.pending.blocks.swap_remove(number) }
-  if rng.chance(0.4) { draft.set_block(any_block(edit rng), lost) }
+  if rng.chance(0.4) { draft.set_block(any_block(draft, edit rng, targets), lost) }
 }
 
 fn scribble(edit draft: Draft, edit rng: Rng, targets: Targets) {
@@ -62,22 +76,40 @@ fn scribble(edit draft: Draft, edit rng: Rng, targets: Targets) {
   number = if rng.chance(0.5) { in_tables } else { rng.choice(targets.blocks)?.1 else in_tables }
   at = rng.below([4, 12, 256, block_size][rng.below(4)])
   flipped = draft.block(number)[at] ^ u8(1 << rng.below(8))
-  draft.patch(number, at, [if rng.chance(0.5) { flipped } else { u8(any_block(edit rng)) }])
+  draft.patch(number, at, [
+    if rng.chance(0.5) { flipped } else { u8.wrap(any_block(draft, edit rng, targets)) },
+  ])
 }
 
-fn change_field(edit draft: Draft, edit rng: Rng) {
-  number = any_inode(edit rng)
+fn change_field(edit draft: Draft, edit rng: Rng, targets: Targets) {
+  number = any_inode(draft, edit rng, targets)
   var inode = draft.inode(number)
   match rng.below(6) {
     0 => inode.links = u16(rng.below(3))
-    1 => inode.parent = any_inode(edit rng)
+    1 => inode.parent = any_inode(draft, edit rng, targets)
     2 => inode.size = [0, 1, 9, 10, 265, 266, 521, 65_802][rng.below(8)] * block_size + rng.below(2)
-    3 => inode.pointers[rng.below(12)] = any_block(edit rng)
+    3 => inode.pointers[rng.below(12)] = any_block(draft, edit rng, targets)
     4 => inode = Inode { ..inode, kind: :file, parent: 0 }
-    else => inode = Inode { ..inode, kind: :directory, parent: any_inode(edit rng), size: 0 }
+    else => inode = Inode {
+      ..inode,
+      kind: :directory,
+      parent: any_inode(draft, edit rng, targets),
+      size: 0,
+    }
   }
 
   draft.set_inode(number, inode)
+}
+
+// Changes one bit or one owner, and nothing else.
+fn change_entry(edit draft: Draft, edit rng: Rng, targets: Targets) {
+  block = any_block(draft, edit rng, targets)
+  match rng.below(4) {
+    0 => draft.set_bit(:inode_bitmap, any_inode(draft, edit rng, targets), rng.chance(0.5))
+    1 => draft.set_bit(:block_bitmap, block, rng.chance(0.5))
+    2 => draft.set_owner(block, none)
+    else => draft.set_owner(block, rng.choice(targets.blocks)?.0)
+  }
 }
 
 // Drops a block, copies it elsewhere, or hands it to one inode or two.
@@ -104,7 +136,8 @@ fn move_block(edit draft: Draft, edit rng: Rng, targets: Targets) {
     }
 
     draft.set_inode(number, inode)
-    for (position, held) in contents.all_blocks(draft, number, inode).first_items(block_count) {
+    for (position, held) in contents.all_blocks(draft, number, inode)
+        .first_items(draft.layout.block_count) {
       if rng.chance(0.97) { draft.set_owner(held, position) }
     }
   }

@@ -5,7 +5,7 @@ import random
 import ../device { Device, MemoryDisk }
 import ../filesystem { FileSystem }
 import ./full_check { check_whole_volume }
-import ./workload { Operation, all_paths, block_count, inode_count, perform, random_operation }
+import ./workload { Operation, Shape, all_paths, perform, random_operation }
 
 // A file is its size and the writes that made it, the latest last.
 data File { size: Int = 0, writes: List<(Int, List<u8>)> = [] }
@@ -99,9 +99,9 @@ fn expect_same(volume: FileSystem, model: Model) {
 }
 
 test "the file system agrees with a map of paths, and leaves its volume consistent" (seed: u32)
-    with Device = MemoryDisk.new(block_count) {
+    with Device = MemoryDisk.new(Shape.cramped.block_count) {
   set_time_limit(120s)
-  filesystem.format(inode_count)
+  filesystem.format(Shape.cramped.inode_count)
   var rng = random.new(seed), volume = filesystem.mount(), model = Model {}
   for _ in 0..10 {
     for _ in 0..8 {
@@ -112,7 +112,7 @@ test "the file system agrees with a map of paths, and leaves its volume consiste
     }
 
     volume.commit()
-    check_whole_volume(block_count, inode_count)
+    check_whole_volume(Shape.cramped.block_count, Shape.cramped.inode_count)
     expect_same(volume, model)
   }
 }

@@ -1,13 +1,23 @@
-// Random operations on a volume that's small enough to fill, so that blocks and inodes get reused.
+// Random operations, and the volumes that they run on.
 
 import random { Rng }
 
 import ../device { block_size }
+import ../draft { Draft }
 import ../file_error { FileError }
 import ../filesystem { FileSystem }
 
-pub const block_count = 72
-pub const inode_count = 18
+// A cramped volume fills up, so its blocks and inodes get reused. A wide one's tables each take
+// several blocks.
+pub table Shape | block_count: u32 | inode_count: u32 {
+  cramped       | 72               | 18
+  wide          | 9000             | 8200
+}
+
+// A wide volume takes longer to walk, so a test gives it fewer rounds.
+pub fn Shape.rounds(self, most: Int) -> Int {
+  if self == :wide { most / 4 } else { most }
+}
 
 pub type Operation =
   | create_file(Text)
@@ -91,8 +101,23 @@ pub fn perform(edit volume: FileSystem, operation: Operation) -> FileError? {
   none
 }
 
+// A number in `0..end`. It's often beside the end, or where a table's word or block ends.
+pub fn near_an_edge(edit rng: Rng, end: Int) -> u32 {
+  step = [1, 1, 16, 64, 128, 8192, end][rng.below(7)]
+  edge = rng.below(end / step + 1) * step
+  u32((edge + rng.between(-2, 1)).floor_mod(end))
+}
+
+// Has the next blocks and inodes allocated elsewhere, or they'd all be at the start of their
+// tables.
+fn scatter(edit draft: Draft, edit rng: Rng) {
+  draft.next_block = near_an_edge(edit rng, draft.layout.block_count)
+  draft.next_inode = near_an_edge(edit rng, draft.layout.inode_count + 1)
+}
+
 pub fn perform_random(edit volume: FileSystem, edit rng: Rng, count: Int) {
   for _ in 0..count {
+    if rng.chance(0.3) { scatter(edit volume.draft, edit rng) }
     _ = perform(edit volume, random_operation(edit rng, all_paths(volume)))
   }
 }
