@@ -2,11 +2,12 @@
 
 import random { Rng }
 
+import ../changes { Changes, EntryChange }
 import ../commitguard { Guard, Refused }
 import ../device { Device, DiskError, MemoryDisk, Transaction }
 import ../filesystem { FileSystem }
 import ./bugs { find_targets, plant_bug }
-import ./full_check { Broken, check_whole_volume }
+import ./full_check { Broken, Name, Position, Structure, check_whole_volume, walk_whole_volume }
 import ./workload { Shape, perform_random }
 
 // Shows the disk as a transaction would leave it.
@@ -54,15 +55,58 @@ fn used_volume(shape: Shape, edit rng: Rng) -> FileSystem {
   volume
 }
 
+fn sorted_names(changes: [EntryChange]) -> List<Name> {
+  changes
+    .map(change => {
+      entry = change.entry
+      (Int(change.directory), Int(change.bucket), entry.name, Int(entry.inode), Int(entry.kind))
+    })
+    .sorted()
+}
+
+// The guard's proofs take the changed pointers and names as given. This checks that they're the
+// whole difference between two walks, with none left out, made up or listed twice.
+fn expect_difference(changes: Changes, before: Structure, after: Structure) {
+  var differences = List<(Position, Int, Int)>()
+  for position in Set.of(before.pointers.keys() + after.pointers.keys()) {
+    (was, now) = (before.pointers.get(position) else 0, after.pointers.get(position) else 0)
+    if was != now { differences.push((position, was, now)) }
+  }
+
+  listed = changes.pointers.map(change => {
+    owner = change.owner
+    position: Position = (owner.inode, owner.is_directory, owner.level, owner.index)
+    (position, Int(change.before), Int(change.after))
+  })
+
+  expect listed.sorted() == differences.sorted()
+  expect sorted_names(changes.added) == after.names.difference(before.names).keys().sorted()
+  expect sorted_names(changes.removed) == before.names.difference(after.names).keys().sorted()
+}
+
+// Commits a sound transaction, and compares what the guard says it changes with what it did change.
+fn commit_and_compare(edit guard: Guard, edit structure: Structure, transaction: Transaction) {
+  report = guard.check(transaction)
+  expect report.violations == []
+  guard.commit(transaction)
+  before =
+    replace(edit structure, walk_whole_volume(guard.layout.block_count, guard.layout.inode_count))
+  expect_difference(report.changes, before, structure)
+}
+
 test "correct operations pass, however they're grouped and their blocks arrive" (seed: u32) {
   set_time_limit(120s)
   shape = each(Shape.all)
   with Device = MemoryDisk.new(shape.block_count) {
     var rng = random.new(seed), volume = used_volume(shape, edit rng), guard = Guard.open()
+    var structure = walk_whole_volume(shape.block_count, shape.inode_count)
     for _ in 0..shape.rounds(25) {
       perform_random(edit volume, edit rng, [1, 2, 5, 20][rng.below(4)])
-      guard.commit(shuffled(volume.draft.take_pending(), edit rng))
-      check_whole_volume(shape.block_count, shape.inode_count)
+      commit_and_compare(
+        edit guard,
+        edit structure,
+        shuffled(volume.draft.take_pending(), edit rng),
+      )
     }
   }
 }
@@ -72,6 +116,7 @@ test "the guard refuses exactly the transactions that would break the volume" (s
   shape = each(Shape.all)
   with Device = MemoryDisk.new(shape.block_count) {
     var rng = random.new(seed), volume = used_volume(shape, edit rng), guard = Guard.open()
+    var structure = walk_whole_volume(shape.block_count, shape.inode_count)
     for _ in 0..shape.rounds(120) {
       perform_random(edit volume, edit rng, rng.below(4))
       targets = find_targets(volume.draft)
@@ -83,8 +128,7 @@ test "the guard refuses exactly the transactions that would break the volume" (s
 
       stored = copy Device.blocks
       if harm(shape, transaction) is none {
-        expect report.violations == []
-        guard.commit(transaction)
+        commit_and_compare(edit guard, edit structure, transaction)
       } else {
         expect guard.commit(transaction) fails Refused { .. }
         expect Device.blocks == stored

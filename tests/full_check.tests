@@ -5,6 +5,15 @@ import ../device { read_block }
 
 pub data Broken { why: Text }
 
+// An inode, whether it's a directory, a level and an index.
+pub type Position = (Int, Bool, Int, Int)
+
+// A directory, a bucket, a name, and the inode and the kind that the name is for.
+pub type Name = (Int, Int, Text, Int, Int)
+
+// Every pointer and every name on a volume.
+pub data Structure { pointers: Map<Position, Int> = Map(), names: Set<Name> = Set() }
+
 type Walk {
   block_count: Int,
   inode_count: Int,
@@ -15,10 +24,16 @@ type Walk {
   block_bitmap: List<u8>,
   owner_table: List<u8>,
   name_counts: Map<Int, Int> = Map(),
+  found: Structure = Structure {},
 }
 
-// An inode whose blocks are being walked, and the entries found in them so far.
-type Holder { inode: Int, is_directory: Bool, size: Int, entries: Map<Text, (Int, Int)> = Map() }
+// An inode whose blocks are being walked, and the bucket, inode and kind of each name so far.
+type Holder {
+  inode: Int,
+  is_directory: Bool,
+  size: Int,
+  entries: Map<Text, (Int, Int, Int)> = Map(),
+}
 
 fn demand(holds: Bool, why: Str) {
   if not holds { fail Broken { why } }
@@ -34,6 +49,11 @@ fn read_bytes(first_block: Int, size: Int) -> List<u8> {
 
 // Fails with Broken unless the device holds a consistent volume of this shape.
 pub fn check_whole_volume(block_count: Int, inode_count: Int) {
+  _ = walk_whole_volume(block_count, inode_count)
+}
+
+// The same, and it returns what it found.
+pub fn walk_whole_volume(block_count: Int, inode_count: Int) -> Structure {
   var superblock = zeros(1)
   superblock[..8].copy_from("CGUARD01".bytes)
   superblock.store_le32(8, u32(block_count))
@@ -67,6 +87,7 @@ pub fn check_whole_volume(block_count: Int, inode_count: Int) {
 
   expected = concat([superblock, walk.inode_bitmap, walk.block_bitmap, walk.owner_table])
   demand(read_bytes(0, before_inodes) == expected, "the tables don't match what's in use")
+  walk.found
 }
 
 // Kind 1 is a file, and 2 is a directory.
@@ -92,7 +113,10 @@ fn Walk.visit_name(edit self, inode: Int, kind: Int, directory: Int) {
     index += 256.pow(level)
   }
 
-  for _, (child, child_kind) in holder.entries { @visit_name(child, child_kind, inode) }
+  for name, (bucket, child, child_kind) in holder.entries {
+    @found.names.add((inode, bucket, name, child, child_kind))
+    @visit_name(child, child_kind, inode)
+  }
 }
 
 fn Walk.visit_block(edit self, edit holder: Holder, block: Int, level: Int, index: Int) {
@@ -100,6 +124,7 @@ fn Walk.visit_block(edit self, edit holder: Holder, block: Int, level: Int, inde
   demand(@data_start <= block < @block_count, "a pointer leaves the data area")
   demand(@owner_table.load_le64(block * 8) == 0, "a block has two owners")
   demand(holder.is_directory or index * 1024 < holder.size, "a block is past the end of its file")
+  @found.pointers[(holder.inode, holder.is_directory, level, index)] = block
   @block_bitmap[block / 8] |= u8(1 << (block % 8))
   @owner_table.store_le32(block * 8, u32(holder.inode))
   @owner_table.store_le32(
@@ -131,7 +156,7 @@ fn Holder.read_entries(edit self, bucket: [u8], index: Int) {
     demand(rest[4] == 1 or rest[4] == 2, "an entry has no kind")
     demand(not @entries.has(name), "a name is there twice")
     demand(may_hold(index, name), "a name is in the wrong bucket")
-    @entries[name] = (rest.load_le32(0), rest[4])
+    @entries[name] = (index, rest.load_le32(0), rest[4])
     rest = rest[end..]
   }
 }
