@@ -3,6 +3,7 @@
 import ../device { Device, MemoryDisk, block_size }
 import ../filesystem { FileSystem }
 import ../fs/contents
+import ../inodes { Owner }
 import ./sample { set_pointer }
 
 with Device = MemoryDisk.new(100_000)
@@ -67,7 +68,8 @@ test "only a directory that moves has its ancestors read" {
   expect reads_to_check(volume) == 11 + 5
 }
 
-test "a bug that drops a large file's tree doesn't have the guard walk it" {
+// Inode 2 has 199 indirect blocks under its double indirect one.
+fn volume_with_large_tree() -> FileSystem {
   var volume = empty_volume()
   volume.create_file("/sparse")
   for index in 1..200 {
@@ -75,9 +77,27 @@ test "a bug that drops a large file's tree doesn't have the guard walk it" {
   }
 
   volume.commit()
+  volume
+}
+
+test "a bug that drops a large file's tree doesn't have the guard walk it" {
+  var volume = volume_with_large_tree()
   set_pointer(edit volume, 2, 10, 0)
   expect not volume.check().violations.is_empty()
 
   // The inode, the top indirect block, and the records of the blocks that it points to.
   expect reads_to_check(volume) <= 8
+}
+
+test "a bug that points at a large file's tree doesn't have the guard walk it" {
+  var volume = volume_with_large_tree()
+  volume.create_file("/thief")
+  volume.commit()
+  top = volume.stat("/sparse").1.pointers[10]
+  set_pointer(edit volume, 3, 10, top)
+  expect volume.check().violations
+    == [:block(top, :stolen(Owner.in_inode(3, :file, 10), Owner.in_inode(2, :file, 10)))]
+
+  // The inode and its bit, and the top indirect block's owner and bit.
+  expect reads_to_check(volume) == 4
 }

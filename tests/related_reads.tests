@@ -1,0 +1,155 @@
+// Whatever a transaction does, right or wrong, each block that its check reads is related to it.
+
+import random
+
+import ../changes { Changes }
+import ../commitguard { Refused }
+import ../device { BlockNumber, Device, MemoryDisk, block_size }
+import ../directories { buckets_for }
+import ../draft { Draft }
+import ../filesystem { FileSystem }
+import ../inodes { Owner, decode_owner }
+import ../layout { InodeNumber }
+import ./bugs { find_targets, plant_bug }
+import ./workload { Shape, perform_random }
+
+// Lists the reads that pass through it. `Device.read.calls` would keep every block, which is slow.
+type Recorder { reads: List<BlockNumber> = [] }
+
+Recorder is Device {
+  forward block_count, commit
+
+  fn read(edit self, number: BlockNumber) -> Device.read {
+    @reads.push(number)
+    Device.read(number)
+  }
+}
+
+// The inodes whose entries a check may read. Those include a moved directory's new ancestors.
+fn involved_inodes(draft: Draft, changes: Changes) -> Set<InodeNumber> {
+  var inodes = Set<InodeNumber>()
+  for change in changes.inodes {
+    (was, now) = (change.before, change.after)
+    if was.kind == :directory and now.kind == :directory and was.parent != now.parent {
+      var ancestor = now.parent
+      while inodes.add(ancestor) {
+        ancestor = draft.inode(ancestor).parent catch _ { break }
+      }
+    }
+  }
+
+  for change in changes.inodes { inodes.add(change.number) }
+  for change in changes.inode_bits { inodes.add(change.number) }
+  for change in changes.pointers { inodes.add(change.owner.inode) }
+  for change in changes.added { inodes.extend([change.directory, change.entry.inode]) }
+  for change in changes.removed { inodes.add(change.entry.inode) }
+  inodes
+}
+
+fn has_new_records(changes: Changes, block: BlockNumber) -> Bool {
+  changes.owners.any(change => change.block == block)
+    or changes.block_bits.any(change => change.number == block)
+}
+
+// The blocks of the tables that are written, or hold an entry for a block or inode that's involved.
+fn related_tables(draft: Draft, changes: Changes) -> Set<BlockNumber> {
+  written = draft.pending.blocks.keys()
+  var blocks = copy written, related = Set.of(written)
+  for change in changes.block_bits { blocks.push(change.number) }
+  for change in changes.owners { blocks.push(change.block) }
+  for change in changes.pointers { blocks.extend([change.before, change.after]) }
+
+  layout = draft.layout
+  for block in blocks.filter(block => layout.is_data(block)) {
+    related.extend([layout.spot(:block_bitmap, block).block, layout.spot(:owners, block).block])
+  }
+
+  for inode in involved_inodes(draft, changes).filter(inode => layout.has_inode(inode)) {
+    related.extend([layout.spot(:inode_bitmap, inode).block, layout.spot(:inodes, inode).block])
+  }
+
+  related
+}
+
+fn owner_on_disk(draft: Draft, block: BlockNumber) -> Owner? {
+  spot = draft.layout.spot(:owners, block)
+  decode_owner(device.read_block(spot.block).load_le64(spot.at))
+}
+
+// Whether a check has a reason to read this block of the data area, other than to explain a leak.
+fn is_related(draft: Draft, changes: Changes, block: BlockNumber) -> Bool {
+  changes_hands = changes.pointers.any(change => {
+    change.owner.is_bookkeeping() and (change.before == block or change.after == block)
+  })
+
+  if changes_hands and has_new_records(changes, block) { return true }
+  owner = owner_on_disk(draft, block) else return false
+  if not owner.is_bookkeeping() { return false }
+  if draft.pending.blocks.has(block) { return true }
+
+  // What's left are the ways down to a new name's buckets, and to the end of a changed file.
+  if owner.is_directory {
+    return changes.added.any(change => {
+      change.directory == owner.inode
+        and buckets_for(change.entry.name).any(bucket => owner.index <= bucket < owner.end())
+    })
+  }
+
+  is_changed = changes.pointers.any(change => change.owner.inode == owner.inode)
+    or changes.inodes.any(change => change.number == owner.inode)
+  file = draft.inode(owner.inode) catch _ { return false }
+  is_changed and owner.index < file.block_count() < owner.end()
+}
+
+fn expect_related_reads(volume: FileSystem) {
+  var recorder = Recorder {}
+  report = with Device = edit recorder { volume.check() }
+  reads = recorder.reads
+  expect Set.of(reads).size == reads.size
+
+  (draft, changes) = (volume.draft, report.changes)
+  tables = related_tables(draft, changes)
+  expect reads.filter(block => not draft.layout.is_data(block) and not tables.has(block)) == []
+
+  // To explain a leak, a check may look into one dropped block for each block that's written.
+  var leaked = 0
+  for block in reads {
+    if not draft.layout.is_data(block) or is_related(draft, changes, block) { continue }
+    expect changes.pointers.any(change => change.before == block and change.owner.is_bookkeeping())
+    leaked += 1
+  }
+
+  expect leaked <= if report.violations.is_empty() { 0 } else { draft.pending.blocks.size }
+}
+
+// Gives a careless check something to walk: a wide tree, a directory of many buckets and a long
+// path.
+fn add_large_things(edit volume: FileSystem) {
+  volume.create_file("/sparse")
+  for index in 0..8 {
+    volume.write("/sparse", (265 + 256 * index) * block_size, "x")
+  }
+
+  for number in 0..24 { volume.link("/sparse", "{number}".pad_start(240, 'n')) }
+  for depth in 1..=4 {
+    volume.draft.next_inode = 100 * depth
+    volume.make_directory("/deep".repeat(depth))
+  }
+}
+
+test "a check reads only blocks that are related to its transaction, and none twice" (seed: u32)
+    with Device = MemoryDisk.new(Shape.wide.block_count) {
+  set_time_limit(120s)
+  filesystem.format(Shape.wide.inode_count)
+  var rng = random.new(seed), volume = filesystem.mount()
+  add_large_things(edit volume)
+  perform_random(edit volume, edit rng, 20)
+  volume.commit()
+  for _ in 0..30 {
+    perform_random(edit volume, edit rng, rng.below(3))
+    targets = find_targets(volume.draft)
+    for _ in 0..rng.below(3) { plant_bug(edit volume.draft, edit rng, targets) }
+    expect_related_reads(volume)
+    volume.commit() catch Refused(_) {}
+  }
+}
