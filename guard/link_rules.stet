@@ -50,6 +50,24 @@ pub fn check_links(edit versions: Versions, changes: Changes, edit violations: L
   }
 }
 
+spec fn is_sound(facts: InodeFacts) -> Bool {
+  (before, after) = (facts.before, facts.after)
+  old_names = before.links - facts.tally.removed
+  names = old_names + facts.tally.added
+  if facts.is_root and not (after.kind == :directory and after.parent == root) { return false }
+  if after.kind == :free { return names == 0 and not facts.is_allocated }
+
+  // A name records its inode's kind, so an old one would be wrong after a change of kind.
+  facts.is_allocated
+    and after.links == names
+    and (after.kind == before.kind or old_names == 0)
+    and if after.kind == :file {
+      names > 0
+    } else {
+      names == 1 and after.parent == (facts.tally.added_in else before.parent)
+    }
+}
+
 fn inode_fault(facts: InodeFacts) -> InodeFault? {
   spec name_count = facts.before.links + facts.tally.added - facts.tally.removed
   spec is_in_use = facts.after.kind != :free
@@ -64,6 +82,9 @@ fn inode_fault(facts: InodeFacts) -> InodeFault? {
   // A directory has one name, and the root is never lost.
   claim if result is none and facts.after.kind == :directory { name_count == 1 }
   claim if result is none and facts.is_root { facts.after.kind == :directory }
+
+  // These rules and the rest are all that's asked of an inode.
+  claim (result is none) == is_sound(facts)
 
   (before, after) = (facts.before, facts.after)
   kept = Int(before.links) - facts.tally.removed
