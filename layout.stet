@@ -42,6 +42,13 @@ pub type Layout {
   starts: [Int; 4],
   pub readonly data_start: BlockNumber,
 }
+  // The regions follow one another, and each table has just the blocks that its entries need.
+  claim @starts[0] == 1
+  claim @starts[1] == @starts[0] + (Int(@inode_count) + 1).ceil_div(8192)
+  claim @starts[2] == @starts[1] + Int(@block_count).ceil_div(8192)
+  claim @starts[3] == @starts[2] + Int(@block_count).ceil_div(128)
+  claim @data_start == @starts[3] + (Int(@inode_count) + 1).ceil_div(16)
+  claim @data_start < @block_count
 
 pub Layout is Equal
 
@@ -111,8 +118,26 @@ pub fn Layout.region(self, block: BlockNumber) -> Region {
   :superblock
 }
 
+pub spec fn Table.entries_per_block(self) -> Int { bits_per_block / @entry_bits }
+
+pub spec fn Layout.has_entry(self, table: Table, number: u32) -> Bool {
+  match table {
+    :inode_bitmap | :inodes => number <= @inode_count
+    :block_bitmap | :owners => number < @block_count
+  }
+}
+
 // Finds the entry for a block or an inode of this volume.
 pub fn Layout.spot(self, table: Table, number: u32) -> Spot {
+  claim never panics
+
+  // `region` agrees on which table the entry's block is in, and on which entry that is.
+  claim if @has_entry(table, number) {
+    @region(result.block) is :table(found, first)
+      and found == table
+      and first == number - number % table.entries_per_block()
+  }
+
   bit = Int(number) * table.entry_bits
   Spot {
     block: u32(@starts[Int(table)] + bit / bits_per_block),
