@@ -3,6 +3,7 @@
 import ../device { Block, BlockNumber, DiskError, Transaction, read_block }
 import ../inodes { Inode, Owner, decode_owner }
 import ../layout { InodeNumber, Layout, Table, inode_size }
+import ./model { Model }
 
 pub type Side = before | after
 
@@ -15,6 +16,15 @@ pub type Versions {
 
 pub fn Versions.new(layout: Layout, transaction: read Transaction) -> Versions {
   Versions { layout, transaction, stored: Map() }
+}
+
+// Whether this is the model's transaction, and each block that's kept here, or that the function
+// being proved has read, is as on the model's disk.
+pub spec fn Versions.shows(self, model: Model) -> Bool {
+  model.is_on_device()
+    and identical(@layout, model.layout)
+    and identical(@transaction.blocks, model.written)
+    and every number, contents in @stored { contents == model.block(:before, number) }
 }
 
 // Calls `look` with a block, without copying it.
@@ -33,11 +43,21 @@ pub fn Versions.block(edit self, side: Side, number: BlockNumber) -> Block {
 }
 
 pub fn Versions.is_set(edit self, side: Side, bitmap: Table, number: u32) -> Bool {
+  claim every model: Model {
+    if succeeds and (old self).shows(model) {
+      @shows(model) and result == model.is_set(side, bitmap, number)
+    }
+  }
+
   spot = @layout.spot(bitmap, number)
   @inspect(side, spot.block, block => (block[spot.at] & spot.mask) != 0)
 }
 
 pub fn Versions.owner(edit self, side: Side, block: BlockNumber) -> Owner? {
+  claim every model: Model {
+    if succeeds and (old self).shows(model) { @shows(model) and result == model.owner(side, block) }
+  }
+
   spot = @layout.spot(:owners, block)
   decode_owner(@inspect(side, spot.block, entries => entries.load_le64(spot.at)))
 }

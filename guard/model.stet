@@ -1,0 +1,33 @@
+// A disk and a transaction as plain maps, for claims to talk about. None of this runs.
+
+import ../device { Block, BlockNumber, Device, zero_block }
+import ../inodes { Owner, decode_owner }
+import ../layout { Layout, Table }
+import ./versions { Side }
+
+// A claim about every model whose disk agrees with the device's answers covers the real disk too.
+pub data Model { layout: Layout, disk: Map<BlockNumber, Block>, written: Map<BlockNumber, Block> }
+
+// Whether each read so far gave what the model's disk holds.
+pub spec fn Model.is_on_device(self) -> Bool {
+  every Device.read(number) returned answer {
+    if answer is :ok(contents) { contents == @block(:before, number) }
+  }
+}
+
+pub spec fn Model.block(self, side: Side, number: BlockNumber) -> Block {
+  if side == :after and @written.get(number) is some(contents) { return contents }
+  @disk.get(number) else zero_block
+}
+
+pub spec fn Model.is_set(self, side: Side, bitmap: Table, number: u32) -> Bool {
+  opaque
+  spot = @layout.spot(bitmap, number)
+  (@block(side, spot.block)[spot.at] & spot.mask) != 0
+}
+
+pub spec fn Model.owner(self, side: Side, block: BlockNumber) -> Owner? {
+  opaque
+  spot = @layout.spot(:owners, block)
+  decode_owner(@block(side, spot.block).load_le64(spot.at))
+}
