@@ -1,8 +1,8 @@
 // A disk and a transaction as plain maps, for claims to talk about. None of this runs.
 
 import ../device { Block, BlockNumber, Device, zero_block }
-import ../inodes { Owner, decode_owner }
-import ../layout { Layout, Table }
+import ../inodes { Inode, Owner, decode_owner }
+import ../layout { InodeNumber, Layout, Table, inode_size }
 import ./versions { Side }
 
 // A claim about every model whose disk agrees with the device's answers covers the real disk too.
@@ -30,4 +30,16 @@ pub spec fn Model.owner(self, side: Side, block: BlockNumber) -> Owner? {
   opaque
   spot = @layout.spot(:owners, block)
   decode_owner(@block(side, spot.block).load_le64(spot.at))
+}
+
+pub spec fn Model.record(self, side: Side, number: InodeNumber) -> [u8] {
+  spot = @layout.spot(:inodes, number)
+  @block(side, spot.block)[spot.at..spot.at + inode_size]
+}
+
+// A check that meets a malformed record refuses or fails, so it doesn't matter what that gives
+// here.
+pub spec fn Model.inode(self, side: Side, number: InodeNumber) -> Inode {
+  opaque
+  Inode.decode(@record(side, number)) catch _ { Inode {} }
 }

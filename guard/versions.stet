@@ -65,6 +65,13 @@ pub fn Versions.owner(edit self, side: Side, block: BlockNumber) -> Owner? {
 // Decoding refuses a transaction that writes a malformed inode, so one that's met here was on the
 // disk already.
 pub fn Versions.inode(edit self, side: Side, number: InodeNumber) -> Inode {
+  claim if succeeds { @layout.has_inode(number) }
+  claim every model: Model {
+    if succeeds and (old self).shows(model) {
+      @shows(model) and result == model.inode(side, number)
+    }
+  }
+
   spot = @layout.spot(:inodes, number)
   if not @layout.has_inode(number) { fail DiskError.damaged(spot.block) }
   @inspect(side, spot.block, block => {
