@@ -5,6 +5,7 @@ import ../device { BlockNumber, DiskError }
 import ../inodes { Owner, no_block }
 import ../layout { Layout }
 import ../violation { BlockFault, Violation }
+import ./decode { lists_only_data_blocks }
 import ./model { Model }
 import ./versions { Versions }
 
@@ -53,8 +54,7 @@ pub spec fn blocks_are_sound(model: Model, changes: Changes) -> Bool {
 }
 
 pub fn check_blocks(edit versions: Versions, changes: Changes, edit violations: List<Violation>) {
-  proved require changes.owners.all(change => versions.layout.is_data(change.block))
-  proved require changes.block_bits.all(change => versions.layout.is_data(change.number))
+  proved require lists_only_data_blocks(versions.layout, changes)
   claim violations.size >= old violations.size
 
   // It adds a violation exactly when the changes, taken together, leave some block wrong.

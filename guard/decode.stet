@@ -1,43 +1,113 @@
 // Compares the old and new versions of a transaction's blocks, and says what changed in them.
 
+part proofs/decode
+
 import ../changes { BitChange, Changes, InodeChange, OwnerChange }
 import ../device { Block, BlockNumber, block_size }
 import ../inodes { Inode, decode_owner }
 import ../layout { Layout, Table, inode_size, owner_size }
 import ../violation { Violation }
+import ./model { Model }
 import ./trees { compare_trees }
 import ./versions { Versions }
 
 // If there are violations, some of the transaction made no sense, and the changes leave that out.
 pub data Decoded { changes: Changes = Changes {}, violations: List<Violation> = [] }
 
+// Whether the changes mention this entry of a table.
+pub spec fn is_listed(changes: Changes, table: Table, number: Int) -> Bool {
+  match table {
+    :inode_bitmap => changes.inode_bits.any(change => change.number == number)
+    :block_bitmap => changes.block_bits.any(change => change.number == number)
+    :owners => changes.owners.any(change => change.block == number)
+    :inodes => changes.inodes.any(change => change.number == number)
+  }
+}
+
+pub spec fn lists_every_entry(model: Model, changes: Changes) -> Bool {
+  every table: Table {
+    every number: u32 {
+      if model.changes_entry(table, number) { is_listed(changes, table, number) }
+    }
+  }
+}
+
+pub spec fn lists_only_data_blocks(layout: Layout, changes: Changes) -> Bool {
+  changes.owners.all(change => layout.is_data(change.block))
+    and changes.block_bits.all(change => layout.is_data(change.number))
+}
+
 pub fn decode(edit versions: Versions) -> Decoded {
+  claim if succeeds { lists_only_data_blocks(versions.layout, result.changes) }
+
+  // Unless the transaction is refused here, each bit, owner and inode that it changes is listed.
+  claim every model: Model {
+    if succeeds and (old versions).shows(model) {
+      versions.shows(model)
+        and (not result.violations.is_empty() or lists_every_entry(model, result.changes))
+    }
+  }
+
   // Sorting is what makes the order of arrival irrelevant, to the explanations too.
   var numbers = versions.transaction.blocks.keys()
   numbers.sort()
 
   var decoded = Decoded {}, in_data_area = List<BlockNumber>()
-  for number in numbers {
+  for done, number in numbers {
+    invariant lists_only_data_blocks(versions.layout, decoded.changes)
+    invariant every model: Model {
+      if (old versions).shows(model) {
+        versions.shows(model)
+          and every block in numbers[..done] { decoded.covers_block(model, block) }
+      }
+    }
+
     match versions.layout.region(number) {
       :outside => decoded.violations.push(:block(number, :outside_volume))
       :superblock => if versions.transaction.blocks[number] != versions.layout.superblock() {
         decoded.violations.push(:block(number, :superblock_changed))
       }
-      :table(table, first) => {
-        before = versions.block(:before, number)
-        after = versions.transaction.blocks[number]
-        match table {
-          :inode_bitmap | :block_bitmap =>
-            decoded.compare_bits(versions.layout, table, first, before, after)
-          :owners => decoded.compare_owners(versions.layout, first, before, after)
-          :inodes => decoded.compare_inodes(edit versions, first, before, after)
-        }
-      }
+      :table(table, first) => decoded.compare_table(edit versions, number, table, first)
       :data_area => in_data_area.push(number)
     }
   }
 
+  prove every model: Model {
+    if (old versions).shows(model) and decoded.violations.is_empty() {
+      lists_every_entry(model, decoded.changes)
+    }
+  } by {
+    blocks_cover_entries(model, decoded, numbers)
+  }
+
   compare_trees(edit versions, in_data_area, decoded)
+}
+
+fn Decoded.compare_table(
+  edit self,
+  edit versions: Versions,
+  number: BlockNumber,
+  table: Table,
+  first: Int,
+) {
+  claim @extends(old self, versions.layout)
+  claim every model: Model {
+    if succeeds and (old versions).shows(model) {
+      versions.shows(model) and every entry: Int {
+        if entry_differs(table, model.block(:before, number), model.block(:after, number), entry) {
+          @covers(table, first + entry)
+        }
+      }
+    }
+  }
+
+  before = versions.block(:before, number)
+  after = versions.transaction.blocks[number]
+  match table {
+    :inode_bitmap | :block_bitmap => @compare_bits(versions.layout, table, first, before, after)
+    :owners => @compare_owners(versions.layout, first, before, after)
+    :inodes => @compare_inodes(edit versions, first, before, after)
+  }
 }
 
 fn Decoded.compare_bits(
@@ -48,12 +118,29 @@ fn Decoded.compare_bits(
   before: Block,
   after: Block,
 ) {
-  for at in 0..block_size by 8 {
+  proved require bitmap.entry_bits == 1
+  claim @extends(old self, layout)
+  claim every entry: Int {
+    if entry_differs(bitmap, before, after, entry) { @covers(bitmap, first + entry) }
+  }
+
+  for index in 0..block_size / 8 {
+    invariant every entry in 0..index * 64 {
+      if entry_differs(bitmap, before, after, entry) { @covers(bitmap, first + entry) }
+    }
+
+    at = index * 8
     word = after.load_le64(at)
     var flipped = before.load_le64(at) ^ word
     while flipped != 0 {
       decreases flipped
+      invariant every entry in 0..index * 64 + 64 {
+        if entry_differs(bitmap, before, after, entry) {
+          @covers(bitmap, first + entry) or has_bit(flipped, entry - index * 64)
+        }
+      }
 
+      proof clears_lowest_bit(flipped)
       bit = flipped.trailing_zeros()
       flipped &= flipped - 1
       change = BitChange { number: u32(first + at * 8 + bit), is_set: ((word >> bit) & 1) == 1 }
@@ -73,10 +160,20 @@ fn Decoded.compare_bits(
 }
 
 fn Decoded.compare_owners(edit self, layout: Layout, first: Int, before: Block, after: Block) {
-  for at in 0..block_size by owner_size {
+  claim @extends(old self, layout)
+  claim every entry: Int {
+    if entry_differs(:owners, before, after, entry) { @covers(:owners, first + entry) }
+  }
+
+  for index in 0..block_size / owner_size {
+    invariant every entry in 0..index {
+      if entry_differs(:owners, before, after, entry) { @covers(:owners, first + entry) }
+    }
+
+    at = index * owner_size
     (was, now) = (before.load_le64(at), after.load_le64(at))
     if was == now { continue }
-    block = u32(first + at / owner_size)
+    block = u32(first + index)
     if layout.is_data(block) {
       @changes.owners.push(OwnerChange {
         block,
@@ -96,10 +193,24 @@ fn Decoded.compare_inodes(
   before: Block,
   after: Block,
 ) {
-  for at in 0..block_size by inode_size {
+  claim @extends(old self, versions.layout)
+  claim every model: Model {
+    if succeeds and (old versions).shows(model) { versions.shows(model) }
+  }
+
+  claim every entry: Int {
+    if succeeds and entry_differs(:inodes, before, after, entry) { @covers(:inodes, first + entry) }
+  }
+
+  for index in 0..block_size / inode_size {
+    invariant every entry in 0..index {
+      if entry_differs(:inodes, before, after, entry) { @covers(:inodes, first + entry) }
+    }
+
+    at = index * inode_size
     record = after[at..at + inode_size]
     if record == before[at..at + inode_size] { continue }
-    number = u32(first + at / inode_size)
+    number = u32(first + index)
     if not versions.layout.has_inode(number) {
       @violations.push(:inode(number, :reserved))
       continue

@@ -43,3 +43,14 @@ pub spec fn Model.inode(self, side: Side, number: InodeNumber) -> Inode {
   opaque
   Inode.decode(@record(side, number)) catch _ { Inode {} }
 }
+
+// Whether the transaction changes this block's or inode's entry in a table.
+pub spec fn Model.changes_entry(self, table: Table, number: u32) -> Bool {
+  opaque
+  @layout.has_entry(table, number) and match table {
+    :inode_bitmap | :block_bitmap =>
+      @is_set(:before, table, number) != @is_set(:after, table, number)
+    :owners => @owner(:before, number) != @owner(:after, number)
+    :inodes => @record(:before, number) != @record(:after, number)
+  }
+}

@@ -9,6 +9,7 @@ import ../device { Block, BlockNumber, DiskError, zero_block }
 import ../directories { decode_bucket }
 import ../inodes { Owner, inode_pointers, no_block, pointers_per_block }
 import ./decode { Decoded }
+import ./model { Model }
 import ./versions { Versions }
 
 type Comparison {
@@ -26,6 +27,11 @@ pub fn compare_trees(
   written: [BlockNumber],
   take tables: Decoded,
 ) -> Decoded {
+  claim if succeeds { result.extends(tables, versions.layout) }
+  claim every model: Model {
+    if succeeds and (old versions).shows(model) { versions.shows(model) }
+  }
+
   var comparison = Comparison { decoded: tables, allowance: versions.transaction.blocks.size }
   for change in copy comparison.decoded.changes.inodes {
     for slot in 0..inode_pointers {
@@ -69,6 +75,10 @@ fn Comparison.pointer(
   after: BlockNumber,
 ) {
   decreases 2 * owner.level + 1
+  claim @decoded.extends(old @decoded, versions.layout)
+  claim every model: Model {
+    if succeeds and (old versions).shows(model) { versions.shows(model) }
+  }
 
   if before == after { return }
   change = PointerChange { owner, before, after }
@@ -88,6 +98,10 @@ fn Comparison.contents(
   after: Block,
 ) {
   decreases 2 * above.owner.level
+  claim @decoded.extends(old @decoded, versions.layout)
+  claim every model: Model {
+    if succeeds and (old versions).shows(model) { versions.shows(model) }
+  }
 
   if above.owner.level == 0 { return compare_entries(edit @decoded, above, before, after) }
   for slot in 0..pointers_per_block {

@@ -39,6 +39,12 @@ pub fn Versions.inspect<T: Owned, E>(
 }
 
 pub fn Versions.block(edit self, side: Side, number: BlockNumber) -> Block {
+  claim every model: Model {
+    if succeeds and (old self).shows(model) {
+      @shows(model) and result == model.block(side, number)
+    }
+  }
+
   @inspect(side, number, block => block)
 }
 
