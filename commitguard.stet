@@ -6,13 +6,15 @@
 pub module
 
 import ./changes { Changes }
-import ./device { Device, DiskError, Transaction }
+import ./device { BlockNumber, Device, DiskError, Transaction }
 import ./guard/block_rules { check_blocks }
 import ./guard/decode { decode }
 import ./guard/link_rules { check_links }
+import ./guard/model { Model }
 import ./guard/shape_rules { check_shape }
 import ./guard/versions { Versions }
-import ./layout { Layout, LayoutError }
+import ./inodes { no_block }
+import ./layout { InodeNumber, Layout, LayoutError }
 import ./violation { Violation }
 
 // A verdict only holds until the disk next changes, so every write to a device has to go through
@@ -37,6 +39,59 @@ pub fn Guard.open() -> Guard fails LayoutError | DiskError uses Device.read, Dev
 
 // Says what a transaction would change and what's wrong with it, without storing it.
 pub fn Guard.check(self, transaction: Transaction) -> Report fails DiskError uses Device.read {
+  // These are about a transaction that passes. They take the report's pointers and names as given,
+  // and read everything else from the disk and the transaction.
+  //
+  // Each newly referenced block is newly allocated, or is handed over by its one previous owner.
+  claim every model: Model {
+    if succeeds and result.violations.is_empty() and model.describes(@layout, transaction) {
+      pointers = result.changes.pointers
+      every block: BlockNumber {
+        if block != no_block and pointers.any(change => change.after == block) {
+          @layout.is_data(block)
+            and pointers.count(change => change.after == block) == 1
+            and model.is_set(:after, :block_bitmap, block)
+            and (not model.is_set(:before, :block_bitmap, block)
+              or pointers.any(
+                change => change.before == block and model.owner(:before, block) == change.owner
+              ))
+        }
+      }
+    }
+  }
+
+  // No block is left shared, leaked, free while it's in use, or under the wrong owner.
+  claim every model: Model {
+    if succeeds and result.violations.is_empty() and model.describes(@layout, transaction) {
+      every block: BlockNumber {
+        if @layout.is_data(block)
+            and (model.changes_entry(:block_bitmap, block)
+              or model.changes_entry(:owners, block)
+              or result.changes.pointers.any(
+                change => change.before == block or change.after == block
+              )) {
+          block_rules.is_accounted_for(model, result.changes.pointers, block)
+        }
+      }
+    }
+  }
+
+  // Each inode that's changed or named ends up with a record and a bit that agree with its names.
+  claim every model: Model {
+    if succeeds and result.violations.is_empty() and model.describes(@layout, transaction) {
+      (added, removed) = (result.changes.added, result.changes.removed)
+      added.all(change => link_rules.fits_its_inode(model, change.entry))
+        and every number: InodeNumber {
+          if model.changes_entry(:inode_bitmap, number)
+              or model.changes_entry(:inodes, number)
+              or added.any(change => change.entry.inode == number)
+              or removed.any(change => change.entry.inode == number) {
+            link_rules.is_accounted_for(model, result.changes, number)
+          }
+        }
+    }
+  }
+
   var versions = Versions.new(@layout, transaction)
   decoded = decode(edit versions)
   var report = Report { changes: decoded.changes, violations: decoded.violations }

@@ -1,6 +1,6 @@
 // A disk and a transaction as plain maps, for claims to talk about. None of this runs.
 
-import ../device { Block, BlockNumber, Device, zero_block }
+import ../device { Block, BlockNumber, Device, Transaction, zero_block }
 import ../inodes { Inode, Owner, decode_owner }
 import ../layout { InodeNumber, Layout, Table, inode_size }
 import ./versions { Side }
@@ -8,11 +8,13 @@ import ./versions { Side }
 // A claim about every model whose disk agrees with the device's answers covers the real disk too.
 pub data Model { layout: Layout, disk: Map<BlockNumber, Block>, written: Map<BlockNumber, Block> }
 
-// Whether each read so far gave what the model's disk holds.
-pub spec fn Model.is_on_device(self) -> Bool {
-  every Device.read(number) returned answer {
-    if answer is :ok(contents) { contents == @block(:before, number) }
-  }
+// Whether the model has this layout and transaction, and each read so far gave what its disk holds.
+pub spec fn Model.describes(self, layout: Layout, transaction: Transaction) -> Bool {
+  identical(@layout, layout)
+    and identical(@written, transaction.blocks)
+    and every Device.read(number) returned answer {
+      if answer is :ok(contents) { contents == @block(:before, number) }
+    }
 }
 
 pub spec fn Model.block(self, side: Side, number: BlockNumber) -> Block {

@@ -18,12 +18,9 @@ pub fn Versions.new(layout: Layout, transaction: read Transaction) -> Versions {
   Versions { layout, transaction, stored: Map() }
 }
 
-// Whether this is the model's transaction, and each block that's kept here, or that the function
-// being proved has read, is as on the model's disk.
+// Whether the model describes this check, and the blocks that are kept here are as on its disk.
 pub spec fn Versions.shows(self, model: Model) -> Bool {
-  model.is_on_device()
-    and identical(@layout, model.layout)
-    and identical(@transaction.blocks, model.written)
+  model.describes(@layout, @transaction)
     and every number, contents in @stored { contents == model.block(:before, number) }
 }
 
