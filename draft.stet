@@ -44,7 +44,7 @@ pub fn Draft.take_pending(edit self) -> Transaction {
   replace(edit @pending, Transaction {})
 }
 
-pub fn Draft.block(self, number: BlockNumber) -> Block fails DiskError uses Device {
+pub fn Draft.block(self, number: BlockNumber) -> Block fails DiskError uses Device.read {
   @pending.blocks.get(number) else read_block(number)
 }
 
@@ -55,7 +55,7 @@ pub fn Draft.set_block(edit self, number: BlockNumber, contents: Block) {
 
 // Overwrites part of a block.
 pub fn Draft.patch(edit self, number: BlockNumber, at: Size, bytes: [u8]) fails DiskError
-    uses Device {
+    uses Device.read {
   require at + bytes.size <= block_size
 
   var contents = @block(number)
@@ -63,25 +63,27 @@ pub fn Draft.patch(edit self, number: BlockNumber, at: Size, bytes: [u8]) fails 
   @set_block(number, contents)
 }
 
-pub fn Draft.inode(self, number: InodeNumber) -> Inode fails DiskError uses Device {
+pub fn Draft.inode(self, number: InodeNumber) -> Inode fails DiskError uses Device.read {
   spot = @layout.spot(:inodes, number)
   if not @layout.has_inode(number) { fail DiskError.damaged(spot.block) }
   block = @block(spot.block)
   Inode.decode(block[spot.at..spot.at + inode_size]) catch _ { fail DiskError.damaged(spot.block) }
 }
 
-pub fn Draft.set_inode(edit self, number: InodeNumber, inode: Inode) fails DiskError uses Device {
+pub fn Draft.set_inode(edit self, number: InodeNumber, inode: Inode) fails DiskError
+    uses Device.read {
   spot = @layout.spot(:inodes, number)
   @patch(spot.block, spot.at, inode.encode())
 }
 
-pub fn Draft.set_owner(edit self, block: BlockNumber, owner: Owner?) fails DiskError uses Device {
+pub fn Draft.set_owner(edit self, block: BlockNumber, owner: Owner?) fails DiskError
+    uses Device.read {
   spot = @layout.spot(:owners, block)
   @patch(spot.block, spot.at, encode_owner(owner).le_bytes())
 }
 
 pub fn Draft.set_bit(edit self, bitmap: Table, number: u32, is_set: Bool) fails DiskError
-    uses Device {
+    uses Device.read {
   require bitmap.entry_bits == 1
 
   spot = @layout.spot(bitmap, number)
@@ -91,7 +93,7 @@ pub fn Draft.set_bit(edit self, bitmap: Table, number: u32, is_set: Bool) fails 
 
 // Returns a block of zeros, which is recorded as this owner's. The caller sets the pointer to it.
 pub fn Draft.allocate_block(edit self, owner: Owner) -> BlockNumber fails FileError | DiskError
-    uses Device {
+    uses Device.read {
   found = @find_clear(:block_bitmap, @layout.data_start, @layout.block_count, @next_block)
   block = found else fail FileError.no_blocks
   @set_bit(:block_bitmap, block, true)
@@ -101,14 +103,14 @@ pub fn Draft.allocate_block(edit self, owner: Owner) -> BlockNumber fails FileEr
   block
 }
 
-pub fn Draft.free_block(edit self, block: BlockNumber) fails DiskError uses Device {
+pub fn Draft.free_block(edit self, block: BlockNumber) fails DiskError uses Device.read {
   @set_bit(:block_bitmap, block, false)
   @set_owner(block, none)
   @next_block = min(@next_block, block)
 }
 
 pub fn Draft.allocate_inode(edit self, inode: Inode) -> InodeNumber fails FileError | DiskError
-    uses Device {
+    uses Device.read {
   found = @find_clear(:inode_bitmap, root, Int(@layout.inode_count) + 1, @next_inode)
   number = found else fail FileError.no_inodes
   @set_bit(:inode_bitmap, number, true)
@@ -117,7 +119,7 @@ pub fn Draft.allocate_inode(edit self, inode: Inode) -> InodeNumber fails FileEr
   number
 }
 
-pub fn Draft.free_inode(edit self, number: InodeNumber) fails DiskError uses Device {
+pub fn Draft.free_inode(edit self, number: InodeNumber) fails DiskError uses Device.read {
   @set_bit(:inode_bitmap, number, false)
   @set_inode(number, Inode {})
   @next_inode = min(@next_inode, number)

@@ -50,34 +50,40 @@ fn store_unchecked(transaction: Transaction) {
   if Device.commit(transaction) is not :done { fail DiskError.commit_failed }
 }
 
-pub fn mount() -> FileSystem fails LayoutError | DiskError uses Device {
+pub fn mount() -> FileSystem fails LayoutError | DiskError uses Device.read, Device.block_count {
   guard = Guard.open()
   FileSystem { draft: Draft.new(guard.layout), guard }
 }
 
 // Passes the pending transaction to the guard. Whatever happens, a new one begins, so after a
 // refusal the file system carries on from what's on the disk.
-pub fn FileSystem.commit(edit self) fails Refused | DiskError uses Device {
+pub fn FileSystem.commit(edit self) fails Refused | DiskError uses Device.read, Device.commit {
+  claim never uses Device.commit except [Guard.commit]
+  claim @draft.pending.blocks.is_empty()
+
   @guard.commit(@draft.take_pending())
 }
 
 // Asks the guard about the pending transaction, without committing it.
-pub fn FileSystem.check(self) -> Report fails DiskError uses Device { @guard.check(@draft.pending) }
+pub fn FileSystem.check(self) -> Report fails DiskError uses Device.read {
+  @guard.check(@draft.pending)
+}
 
 // Forgets every operation since the last commit.
 pub fn FileSystem.abort(edit self) { _ = @draft.take_pending() }
 
-pub fn FileSystem.create_file(edit self, path: Str) fails FileError | DiskError uses Device {
+pub fn FileSystem.create_file(edit self, path: Str) fails FileError | DiskError uses Device.read {
   @attempt((edit draft) => create(edit draft, path, :file))
 }
 
-pub fn FileSystem.make_directory(edit self, path: Str) fails FileError | DiskError uses Device {
+pub fn FileSystem.make_directory(edit self, path: Str) fails FileError | DiskError
+    uses Device.read {
   @attempt((edit draft) => create(edit draft, path, :directory))
 }
 
 // Gives a file another name.
 pub fn FileSystem.link(edit self, path: Str, new_path: Str) fails FileError | DiskError
-    uses Device {
+    uses Device.read {
   @attempt((edit draft) => {
     number = names.file_at(draft, path)
     (directory, name) = vacancy(draft, new_path)
@@ -89,7 +95,7 @@ pub fn FileSystem.link(edit self, path: Str, new_path: Str) fails FileError | Di
 }
 
 // Removes a file's name, or an empty directory. A file is freed along with its last name.
-pub fn FileSystem.remove(edit self, path: Str) fails FileError | DiskError uses Device {
+pub fn FileSystem.remove(edit self, path: Str) fails FileError | DiskError uses Device.read {
   @attempt((edit draft) => {
     (directory, name) = names.locate(draft, path)
     unlink(edit draft, directory, name)
@@ -98,7 +104,7 @@ pub fn FileSystem.remove(edit self, path: Str) fails FileError | DiskError uses 
 
 // Moves a file or a directory. A file may take the place of another file.
 pub fn FileSystem.rename(edit self, path: Str, new_path: Str) fails FileError | DiskError
-    uses Device {
+    uses Device.read {
   @attempt((edit draft) => {
     (from, name) = names.locate(draft, path)
     entry = names.find(draft, from, name) else fail FileError.not_found
@@ -120,17 +126,18 @@ pub fn FileSystem.rename(edit self, path: Str, new_path: Str) fails FileError | 
 
 // Writes bytes into a file. Writing past its end leaves a hole, which takes no blocks.
 pub fn FileSystem.write(edit self, path: Str, offset: Size, bytes: [u8]) fails FileError | DiskError
-    uses Device {
+    uses Device.read {
   @attempt((edit draft) => contents.write(edit draft, names.file_at(draft, path), offset, bytes))
 }
 
-pub fn FileSystem.resize(edit self, path: Str, size: Size) fails FileError | DiskError uses Device {
+pub fn FileSystem.resize(edit self, path: Str, size: Size) fails FileError | DiskError
+    uses Device.read {
   @attempt((edit draft) => contents.resize(edit draft, names.file_at(draft, path), size))
 }
 
 // Exchanges two files' contents. Their blocks change hands, and none is copied.
 pub fn FileSystem.exchange(edit self, path: Str, other_path: Str) fails FileError | DiskError
-    uses Device {
+    uses Device.read {
   @attempt((edit draft) => {
     contents.exchange(edit draft, names.file_at(draft, path), names.file_at(draft, other_path))
   })
@@ -138,19 +145,20 @@ pub fn FileSystem.exchange(edit self, path: Str, other_path: Str) fails FileErro
 
 // Returns fewer bytes than `count` only if the file ends first.
 pub fn FileSystem.read(self, path: Str, offset: Size, count: Size) -> List<u8>
-    fails FileError | DiskError uses Device {
+    fails FileError | DiskError uses Device.read {
   contents.read(@draft, names.file_at(@draft, path), offset, count)
 }
 
 // Returns a directory's entries, sorted by name.
-pub fn FileSystem.list(self, path: Str) -> List<Entry> fails FileError | DiskError uses Device {
+pub fn FileSystem.list(self, path: Str) -> List<Entry> fails FileError | DiskError
+    uses Device.read {
   var found = names.entries(@draft, names.directory_at(@draft, names.split_path(path)))
   found.sort_by(entry => entry.name[..])
   found
 }
 
 pub fn FileSystem.stat(self, path: Str) -> (InodeNumber, Inode) fails FileError | DiskError
-    uses Device {
+    uses Device.read {
   number = names.resolve(@draft, names.split_path(path)).inode
   (number, @draft.inode(number))
 }
