@@ -1,6 +1,6 @@
 import ../device { Device, MemoryDisk, block_size }
 import ../filesystem { FileSystem }
-import ../tests/sample { block_count, sample_volume }
+import ../tests/sample { block_count, refusal, sample_volume, set_pointer }
 
 with Device = MemoryDisk.new(block_count)
 
@@ -51,6 +51,24 @@ test "an inode that's reused as a directory gets new pointers and a new entry" {
     `directory 5 gains the name "a" for file 4`,
     `directory 2 gains the name "b" for directory 5`,
   ]
+}
+
+test "a dropped indirect block isn't compared in place, wherever the one above it is" {
+  var volume = sample_volume()
+  volume.write("/docs/b", 65_801 * block_size, "far")
+
+  // Blocks 13 to 16 are now a chain from the triple indirect block down. Its top goes to 17.
+  top = volume.draft.allocate_block(Owner.in_inode(5, :file, 11))
+  volume.draft.set_block(top, volume.draft.block(13))
+  volume.draft.free_block(13)
+  set_pointer(edit volume, 5, 11, top)
+  volume.commit()
+
+  // The rest of the chain is dropped, and reused for bytes that would be wild as pointers.
+  volume.draft.set_block(top, zero_block)
+  for block in u32(14)..=16 { volume.draft.free_block(block) }
+  volume.write("/a", block_size, [u8(0xff); 4 * block_size])
+  expect refusal(edit volume).is_empty()
 }
 
 test "an indirect block that points to itself is read once" {
