@@ -16,6 +16,15 @@ test "a refusal leaves the disk as it was, and the file system carries on from t
   expect volume.commit() succeeds
 }
 
+test "a refusal's text gives each of its reasons" {
+  var volume = sample_volume()
+  volume.draft.free_block(12)
+  volume.draft.set_bit(:inode_bitmap, 9, true)
+  expect volume.commit() fails Refused(refused)
+    and "{refused}"
+      == "the transaction was refused: block 12 is freed, but file 5 (block 0) still points to it; inode 9 is free, but it's marked as allocated"
+}
+
 test "a transaction that couldn't be checked isn't stored" {
   var volume = sample_volume()
   volume.create_file("/c")
@@ -34,7 +43,12 @@ test "a commit that the device doesn't confirm is reported" {
 
 test "damage that's already on the disk isn't blamed on the transaction" {
   var volume = sample_volume()
-  volume.draft.set_owner(12, none)
+  if each(true, false) {
+    volume.draft.set_owner(12, none)
+  } else {
+    volume.draft.set_bit(:block_bitmap, 12, false)
+  }
+
   expect Device.commit(volume.draft.take_pending()) == :done
   volume.remove("/docs/b")
   expect volume.commit() fails DiskError.damaged(12)

@@ -27,6 +27,16 @@ test "a bucket can be filled to its last byte" {
   expect with_entry(bucket_of(entries[..3]), file("e".repeat(251))) is none
 }
 
+test "the smallest entry is found in a bucket's last bytes, whatever its inode" {
+  inode: u32 = each(1, 0x100, 0x1_0000, 0x100_0000)
+  last = Entry { name: "z", inode, kind: :file }
+  bucket = bucket_of([250, 250, 250, 243].map(size => file("a".repeat(size))) + [last])
+  expect decode_bucket(bucket).last() is some(stored)
+    and stored.entry() == last
+    and stored.end == block_size
+  expect count_named(bucket, "z") == 1
+}
+
 test "a damaged bucket isn't decoded" {
   var bucket = bucket_of([file("ab")])
   (at, byte) = each((0, 0), (4, 0), (4, 3), (5, 0), (5, 3), (6, 47), (6, 255), (1023, 1))

@@ -79,5 +79,14 @@ test "an operation that fails leaves the pending transaction as it was" {
   expect volume.rename("/b", "/docs") fails FileError.exists
   expect volume.make_directory("/b") fails FileError.exists
   expect volume.link("/docs", "/c") fails FileError.is_a_directory
+  expect volume.create_file("/b/c") fails FileError.not_a_directory
+  expect volume.rename("/docs", "/b/docs") fails FileError.not_a_directory
+  expect volume.rename("/missing", "/c") fails FileError.not_found
   expect volume.draft.pending == pending
+}
+
+test "writing no bytes doesn't grow a file" {
+  var volume = small_volume()
+  volume.write("/docs/a", 5000, "")
+  expect volume.stat("/docs/a").1.size == 5
 }
