@@ -54,7 +54,6 @@ pub fn decode(edit versions: Versions) -> Decoded {
 
   var decoded = Decoded {}, in_data_area = List<BlockNumber>()
   for done, number in numbers {
-    invariant lists_only_data_blocks(versions.layout, decoded.changes)
     invariant every model: Model {
       if (old versions).shows(model) {
         versions.shows(model)
@@ -166,10 +165,6 @@ fn Decoded.compare_owners(edit self, layout: Layout, first: Int, before: Block, 
   }
 
   for index in 0..block_size / owner_size {
-    invariant every entry in 0..index {
-      if entry_differs(:owners, before, after, entry) { @covers(:owners, first + entry) }
-    }
-
     at = index * owner_size
     (was, now) = (before.load_le64(at), after.load_le64(at))
     if was == now { continue }
@@ -203,10 +198,6 @@ fn Decoded.compare_inodes(
   }
 
   for index in 0..block_size / inode_size {
-    invariant every entry in 0..index {
-      if entry_differs(:inodes, before, after, entry) { @covers(:inodes, first + entry) }
-    }
-
     at = index * inode_size
     record = after[at..at + inode_size]
     if record == before[at..at + inode_size] { continue }

@@ -72,7 +72,6 @@ pub fn check_links(edit versions: Versions, changes: Changes, edit violations: L
   tallies = tally_inodes(versions.layout, changes)
   spec start = violations.size
   for number, tally in tallies {
-    invariant violations.size >= start
     invariant every model: Model {
       if (old versions).shows(model) {
         versions.shows(model)

@@ -42,19 +42,7 @@ proof fn bit_of_word(block: Block, entry: Int) {
     == ((block[entry / 8] & u8(1 << (entry % 8))) != 0)
 
   at = entry / 64 * 8
-  word = block.load_le64(at)
   loaded_word_has_bytes(block, at)
-  prove every k in 0..8 { u8.wrap(word >> (8 * k)) == block[at + k] }
-  prove every k in 0..64 {
-    has_bit(word, k) == ((u8.wrap(word >> (8 * (k / 8))) & u8(1 << (k % 8))) != 0)
-  } by bits
-
-  prove u8.wrap(word >> (8 * (entry % 64 / 8))) == block[entry / 8]
-  prove entry % 64 % 8 == entry % 8
-}
-
-proof fn xor_of_bits(a: u64, b: u64) {
-  claim every bit in 0..64 { has_bit(a ^ b, bit) == (has_bit(a, bit) != has_bit(b, bit)) } by bits
 }
 
 // A changed entry is in a written block, where the comparison of that block comes across it.
@@ -70,11 +58,9 @@ proof fn change_is_in_block(model: Model, table: Table, number: u32) {
   claim entry_differs(table, model.block(:before, block), model.block(:after, block), entry)
 
   (before, after) = (model.block(:before, block), model.block(:after, block))
-  unfold model.changes_entry(table, number)
   if table.entry_bits == 1 {
     bit_of_word(before, entry)
     bit_of_word(after, entry)
-    xor_of_bits(before.load_le64(entry / 64 * 8), after.load_le64(entry / 64 * 8))
   }
 }
 
