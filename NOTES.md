@@ -31,4 +31,6 @@
   that's much larger than its transaction is only listed in part.
 - If a check runs into damage that was already on the disk, it fails with `damaged` and stores
   nothing. It doesn't look for such damage, and it isn't a way to repair a volume.
-- `format` is the only write that doesn't go through the guard.
+- `format` is the only write that doesn't go through the guard. If it fails partway, the device holds
+  the old volume or one that won't mount.
+- Writing no bytes to a file doesn't change its size.
