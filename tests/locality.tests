@@ -1,6 +1,6 @@
 // What a check reads depends on the transaction, and not on how much is on the volume.
 
-import ../device { Device, MemoryDisk, block_size }
+import ../device { Device, MemoryDisk, block_size, zero_block }
 import ../filesystem { FileSystem }
 import ../fs/contents
 import ../inodes { Owner }
@@ -100,4 +100,18 @@ test "a bug that points at a large file's tree doesn't have the guard walk it" {
 
   // The inode and its bit, and the top indirect block's owner and bit.
   expect reads_to_check(volume) == 4
+}
+
+test "a bug that zeroes two blocks of the tables doesn't have the guard read every inode" {
+  set_time_limit(120s)
+  var volume = empty_volume()
+  for number in 0..each(500, 2500) { volume.create_file("/file{number}") }
+  volume.commit()
+  layout = volume.draft.layout
+  volume.draft.set_block(layout.spot(:inodes, 1).block, zero_block)
+  volume.draft.set_block(layout.spot(:block_bitmap, layout.data_start).block, zero_block)
+  expect not volume.check().violations.is_empty()
+
+  // A few blocks of the tables, two of the root's buckets, and the inodes that those two name.
+  expect reads_to_check(volume) <= 30
 }
