@@ -3,12 +3,13 @@
 
 import random { Rng }
 
-import ../device { block_size }
+import ../device { block_size, zero_block }
 import ../directories { Entry, buckets_for, with_entry }
 import ../draft { Draft }
 import ../fs/contents
 import ../fs/names
 import ../inodes { Inode, Kind, Owner }
+import ../layout { Table }
 import ./workload { near_an_edge, random_name }
 
 // What's on the volume before any bug, for the bugs to choose from.
@@ -40,12 +41,13 @@ pub fn find_targets(draft: Draft) -> Targets {
 // A bug may also stop halfway, as when it finds the volume full or trips over an earlier bug.
 pub fn plant_bug(edit draft: Draft, edit rng: Rng, targets: Targets) {
   {
-    match rng.below(11) {
+    match rng.below(12) {
       0 => lose_or_misplace_write(edit draft, edit rng, targets)
       1 | 2 => scribble(edit draft, edit rng, targets)
       3 => change_field(edit draft, edit rng, targets)
       4 => change_entry(edit draft, edit rng, targets)
       5..=7 => move_block(edit draft, edit rng, targets)
+      8 => wipe_table_block(edit draft, edit rng, targets)
       else => move_name(edit draft, edit rng, targets)
     }
   } catch _ {}
@@ -79,6 +81,18 @@ fn scribble(edit draft: Draft, edit rng: Rng, targets: Targets) {
   draft.patch(number, at, [
     if rng.chance(0.5) { flipped } else { u8.wrap(any_block(draft, edit rng, targets)) },
   ])
+}
+
+// Clears or sets every bit in one block of a table, which changes up to 8,192 entries at once.
+fn wipe_table_block(edit draft: Draft, edit rng: Rng, targets: Targets) {
+  table = Table.all[rng.below(4)]
+  entry = match table {
+    :inode_bitmap | :inodes => any_inode(draft, edit rng, targets)
+    :block_bitmap | :owners => any_block(draft, edit rng, targets)
+  }
+
+  contents = if usually(edit rng) { zero_block } else { [u8(0xff); block_size] }
+  draft.set_block(draft.layout.spot(table, entry).block, contents)
 }
 
 fn change_field(edit draft: Draft, edit rng: Rng, targets: Targets) {

@@ -4,12 +4,12 @@ import random
 
 import ../changes { Changes }
 import ../commitguard { Refused }
-import ../device { BlockNumber, Device, MemoryDisk, block_size }
+import ../device { BlockNumber, Device, MemoryDisk, block_size, read_block, zero_block }
 import ../directories { buckets_for }
 import ../draft { Draft }
 import ../filesystem { FileSystem }
 import ../inodes { Owner, decode_owner }
-import ../layout { InodeNumber }
+import ../layout { InodeNumber, Table, owner_size }
 import ./bugs { find_targets, plant_bug }
 import ./workload { Shape, perform_random }
 
@@ -46,11 +46,6 @@ fn involved_inodes(draft: Draft, changes: Changes) -> Set<InodeNumber> {
   inodes
 }
 
-fn has_new_records(changes: Changes, block: BlockNumber) -> Bool {
-  changes.owners.any(change => change.block == block)
-    or changes.block_bits.any(change => change.number == block)
-}
-
 // The blocks of the tables that are written, or hold an entry for a block or inode that's involved.
 fn related_tables(draft: Draft, changes: Changes) -> Set<BlockNumber> {
   written = draft.pending.blocks.keys()
@@ -73,7 +68,7 @@ fn related_tables(draft: Draft, changes: Changes) -> Set<BlockNumber> {
 
 fn owner_on_disk(draft: Draft, block: BlockNumber) -> Owner? {
   spot = draft.layout.spot(:owners, block)
-  decode_owner(device.read_block(spot.block).load_le64(spot.at))
+  decode_owner(read_block(spot.block).load_le64(spot.at))
 }
 
 // Whether a check has a reason to read this block of the data area, other than to explain a leak.
@@ -82,7 +77,7 @@ fn is_related(draft: Draft, changes: Changes, block: BlockNumber) -> Bool {
     change.owner.is_bookkeeping() and (change.before == block or change.after == block)
   })
 
-  if changes_hands and has_new_records(changes, block) { return true }
+  if changes_hands and changes.owners.any(change => change.block == block) { return true }
   owner = owner_on_disk(draft, block) else return false
   if not owner.is_bookkeeping() { return false }
   if draft.pending.blocks.has(block) { return true }
@@ -151,5 +146,45 @@ test "a check reads only blocks that are related to its transaction, and none tw
     for _ in 0..rng.below(3) { plant_bug(edit volume.draft, edit rng, targets) }
     expect_related_reads(volume)
     volume.commit() catch Refused(_) {}
+  }
+}
+
+// A sound transaction rewrites the owner of each block that it drops or takes on. So for each block
+// that it writes, it can bring in that block and as many others as one block of owners describes.
+const most_reached_by_a_write = 1 + block_size / owner_size
+
+test "a bad transaction has no more trees read than a sound one of its size could" (seed: u32)
+    with Device = MemoryDisk.new(5000) {
+  set_time_limit(120s)
+  filesystem.format(40)
+  var rng = random.new(seed), volume = filesystem.mount()
+
+  // One large tree is in use. The other is left in free blocks, where an old pointer would find it.
+  for path in ["/kept", "/removed"] {
+    volume.create_file(path)
+    for index in 0..700 { volume.write(path, (65_801 + 256 * index) * block_size, "x") }
+  }
+
+  volume.commit()
+  layout = volume.draft.layout
+  earlier = List.filled_by(layout.data_start, number => read_block(u32(number)))
+  volume.remove("/removed")
+  volume.commit()
+
+  // Each of a few blocks of the tables is cleared, filled, or put back as it was before the
+  // removal.
+  for _ in 0..40 {
+    for _ in 0..rng.between(1, 3) {
+      table = Table.all[rng.below(4)]
+      entry = if table == :owners { layout.data_start + u32(rng.below(2800)) } else { 1 }
+      number = layout.spot(table, entry).block
+      choices = [zero_block, [u8(0xff); block_size], earlier[number]]
+      volume.draft.set_block(number, choices[rng.below(3)])
+    }
+
+    var recorder = Recorder {}
+    with Device = edit recorder { _ = volume.check() }
+    written = volume.draft.take_pending().blocks.size
+    expect recorder.reads.count(block => layout.is_data(block)) <= most_reached_by_a_write * written
   }
 }
