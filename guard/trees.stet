@@ -110,7 +110,7 @@ fn Comparison.contents(
   }
 }
 
-// A transaction that drops a pointer and leaves the block's records alone will be refused for that.
+// A transaction that drops a pointer and leaves the block's owner alone will be refused for that.
 // Looking into the block only makes the explanation better, so there's a limit on it. Otherwise one
 // small transaction could have the guard walk a huge file.
 fn Comparison.released_contents(
@@ -125,7 +125,7 @@ fn Comparison.released_contents(
   }
 
   @released.add(block)
-  if not has_new_records(edit versions, block) {
+  if not has_new_owner(edit versions, block) {
     if @allowance == 0 { return zero_block }
     @allowance -= 1
   }
@@ -133,19 +133,19 @@ fn Comparison.released_contents(
   versions.block(:before, block)
 }
 
-// A pointer will be refused if it leads out of the data area, to a block that the transaction
-// doesn't mention, or to one that has another new pointer. What it leads to could be anything,
+// A pointer will be refused if it leads out of the data area, to a block that's neither written nor
+// given a new owner, or to one that has another new pointer. What it leads to could be anything,
 // such as a block that points to itself, so that's left unread.
 fn Comparison.adopted_contents(edit self, edit versions: Versions, block: BlockNumber) -> Block {
   if not versions.layout.is_data(block) { return zero_block }
-  is_mentioned = versions.transaction.blocks.has(block) or has_new_records(edit versions, block)
+  is_mentioned = versions.transaction.blocks.has(block) or has_new_owner(edit versions, block)
   if is_mentioned and @adopted.add(block) { versions.block(:after, block) } else { zero_block }
 }
 
-fn has_new_records(edit versions: Versions, block: BlockNumber) -> Bool {
+// Every block that's rightly dropped or taken on has a new owner. A changed bit isn't enough of a
+// reason to look into a block, since one bad write to the bitmap can change 8,192 of them.
+fn has_new_owner(edit versions: Versions, block: BlockNumber) -> Bool {
   versions.owner(:before, block) != versions.owner(:after, block)
-    or versions.is_set(:before, :block_bitmap, block)
-      != versions.is_set(:after, :block_bitmap, block)
 }
 
 fn compare_entries(edit decoded: Decoded, above: PointerChange, before: Block, after: Block) {

@@ -104,14 +104,16 @@ test "a bug that points at a large file's tree doesn't have the guard walk it" {
 
 test "a bug that zeroes two blocks of the tables doesn't have the guard read every inode" {
   set_time_limit(120s)
+  (files, owner_blocks) = each((500, 1), (2500, 2), (4900, 2))
   var volume = empty_volume()
-  for number in 0..each(500, 2500) { volume.create_file("/file{number}") }
+  for number in 0..files { volume.create_file("/file{number}") }
   volume.commit()
   layout = volume.draft.layout
   volume.draft.set_block(layout.spot(:inodes, 1).block, zero_block)
   volume.draft.set_block(layout.spot(:block_bitmap, layout.data_start).block, zero_block)
   expect not volume.check().violations.is_empty()
 
-  // A few blocks of the tables, two of the root's buckets, and the inodes that those two name.
-  expect reads_to_check(volume) <= 30
+  // Two bitmaps, two of the root's buckets, the inodes that those name, and the freed blocks'
+  // owners.
+  expect reads_to_check(volume) == 2 + 2 + 25 + owner_blocks
 }
