@@ -1,5 +1,7 @@
 import ./device { MemoryDisk }
-import ./tests/sample { block_count, sample_volume }
+import ./filesystem
+import ./tests/full_check { check_whole_volume }
+import ./tests/sample { block_count, inode_count, sample_volume }
 
 with Device = MemoryDisk.new(block_count)
 
@@ -52,4 +54,14 @@ test "damage that's already on the disk isn't blamed on the transaction" {
   expect Device.commit(volume.draft.take_pending()) == :done
   volume.remove("/docs/b")
   expect volume.commit() fails DiskError.damaged(12)
+}
+
+test "a file system that was mounted before a format can't break the new volume" {
+  var volume = sample_volume()
+  filesystem.format(10 * inode_count)
+
+  // By the old layout, the root's first bucket would go in what's now the inode table.
+  volume.create_file("/c")
+  expect volume.commit() fails _
+  check_whole_volume(block_count, 10 * inode_count)
 }
