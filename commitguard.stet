@@ -39,8 +39,15 @@ pub fn Guard.open() -> Guard fails LayoutError | DiskError uses Device.read, Dev
 
 // Says what a transaction would change and what's wrong with it, without storing it.
 pub fn Guard.check(self, transaction: Transaction) -> Report fails DiskError uses Device.read {
-  // These are about a transaction that passes. They take the report's pointers and names as given,
-  // and read everything else from the disk and the transaction.
+  // A verdict is about the volume that's on the device, and not one that used to be.
+  claim every model: Model {
+    if succeeds and model.describes(@layout, transaction) {
+      model.block(:before, 0) == @layout.superblock()
+    }
+  }
+
+  // The rest are about a transaction that passes. They take the report's pointers and names as
+  // given, and read everything else from the disk and the transaction.
   //
   // Each newly referenced block is newly allocated, or is handed over by its one previous owner.
   claim every model: Model {
