@@ -33,4 +33,6 @@
   nothing. It doesn't look for such damage, and it isn't a way to repair a volume.
 - `format` is the only write that doesn't go through the guard. If it fails partway, the device holds
   the old volume or one that won't mount.
+- If the superblock has changed since a guard was opened, as after a `format` with other counts, its
+  checks and commits fail with `other_volume`. A stale mount's reads aren't checked, so mount again.
 - Writing no bytes to a file doesn't change its size.

@@ -99,7 +99,10 @@ pub fn Guard.check(self, transaction: Transaction) -> Report fails DiskError use
     }
   }
 
+  // The layout is all that a guard remembers, and a format or another device would make it wrong.
   var versions = Versions.new(@layout, transaction)
+  if versions.block(:before, 0) != @layout.superblock() { fail DiskError.other_volume }
+
   decoded = decode(edit versions)
   var report = Report { changes: decoded.changes, violations: decoded.violations }
 

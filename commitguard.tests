@@ -62,6 +62,17 @@ test "a file system that was mounted before a format can't break the new volume"
 
   // By the old layout, the root's first bucket would go in what's now the inode table.
   volume.create_file("/c")
-  expect volume.commit() fails _
+  expect volume.commit() fails DiskError.other_volume
   check_whole_volume(block_count, 10 * inode_count)
+}
+
+test "a guard gives no verdict on a device with another layout, and still works on its own" {
+  var volume = sample_volume()
+  volume.create_file("/c")
+  with Device = MemoryDisk.new(block_count + 1) {
+    filesystem.format(inode_count)
+    expect volume.check() fails DiskError.other_volume
+  }
+
+  expect volume.commit() succeeds
 }

@@ -28,7 +28,8 @@ pub port Device {
 
 // After `commit_failed`, the device may hold either all of the transaction or none of it. `damaged`
 // means that what's on the disk was already broken, in that block or in something that leads to it.
-pub type DiskError = read_failed(BlockNumber) | commit_failed | damaged(BlockNumber)
+// `other_volume` means that the superblock is no longer the one that the guard was opened with.
+pub type DiskError = read_failed(BlockNumber) | commit_failed | damaged(BlockNumber) | other_volume
 
 pub DiskError is Shown {
   fn text(self) -> Text {
@@ -36,6 +37,7 @@ pub DiskError is Shown {
       :read_failed(number) => "the device couldn't read block {number}"
       :commit_failed => "the device didn't confirm the commit"
       :damaged(number) => "the volume is already damaged, at block {number}"
+      :other_volume => "the device no longer holds the volume that was opened"
     }
   }
 }

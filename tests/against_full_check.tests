@@ -4,7 +4,7 @@ import random { Rng }
 
 import ../changes { Changes, EntryChange }
 import ../commitguard { Guard, Refused }
-import ../device { Device, DiskError, MemoryDisk, Transaction }
+import ../device { Device, DiskError, MemoryDisk, Transaction, read_block }
 import ../filesystem { FileSystem }
 import ./bugs { find_targets, plant_bug }
 import ./full_check { Broken, Name, Position, Structure, check_whole_volume, walk_whole_volume }
@@ -165,6 +165,14 @@ test "a check of a volume that's already damaged ends without a panic" (seed: u3
       transaction = volume.draft.take_pending()
       _ = guard.check(transaction) catch DiskError(problem) { expect problem is :damaged(_) }
       _ = Device.commit(transaction)
+
+      // A damaged superblock stops every check at once, so it's mended for the rounds to come.
+      var mend = Transaction {}
+      mend.write(0, guard.layout.superblock())
+      if read_block(0) != guard.layout.superblock() {
+        expect guard.check(mend) fails DiskError.other_volume
+        _ = Device.commit(mend)
+      }
     }
   }
 }

@@ -13,10 +13,12 @@ fn empty_volume() -> FileSystem {
   filesystem.mount()
 }
 
+// Counts the reads after the first, which is always of the superblock.
 fn reads_to_check(volume: FileSystem) -> Int {
-  before = Device.read.calls.size
+  first = Device.read.calls.size
   _ = volume.check()
-  Device.read.calls.size - before
+  expect Device.read.calls[first].args.number == 0
+  Device.read.calls.size - first - 1
 }
 
 test "opening a volume reads only its superblock" {

@@ -46,10 +46,11 @@ fn involved_inodes(draft: Draft, changes: Changes) -> Set<InodeNumber> {
   inodes
 }
 
-// The blocks of the tables that are written, or hold an entry for a block or inode that's involved.
+// The superblock, and the blocks of the tables that are written or hold an entry that's involved.
 fn related_tables(draft: Draft, changes: Changes) -> Set<BlockNumber> {
   written = draft.pending.blocks.keys()
   var blocks = copy written, related = Set.of(written)
+  related.add(0)
   for change in changes.block_bits { blocks.push(change.number) }
   for change in changes.owners { blocks.push(change.block) }
   for change in changes.pointers { blocks.extend([change.before, change.after]) }
