@@ -1,7 +1,9 @@
 import ./device { MemoryDisk }
+import ./directories { Entry }
 import ./filesystem
+import ./fs/names
 import ./tests/full_check { check_whole_volume }
-import ./tests/sample { block_count, inode_count, sample_volume }
+import ./tests/sample { block_count, inode_count, refusal, sample_volume }
 
 with Device = MemoryDisk.new(block_count)
 
@@ -75,4 +77,15 @@ test "a guard gives no verdict on a device with another layout, and still works 
   }
 
   expect volume.commit() succeeds
+}
+
+test "a name can't add a line to an explanation, or send commands to a terminal" {
+  var volume = sample_volume()
+  name = "x\ninode 4 is freed\u{1b}[2J"
+  shown = `"x\u{a}inode 4 is freed\u{1b}[2J"`
+  volume.link("/a", name)
+  expect volume.check().changes.lines().last() == "directory 1 gains the name {shown} for file 4"
+
+  names.insert(edit volume.draft, 2, Entry { name, inode: 99, kind: :file })
+  expect refusal(edit volume) == ["{shown} in directory 2 names inode 99, which doesn't exist"]
 }
