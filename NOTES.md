@@ -29,6 +29,7 @@
 - A refusal lists the violations from the first of three stages that finds any: blocks that can't be
   decoded; pointers, bits and link counts; and then sizes, loops and names' places. A leaked tree
   that's much larger than its transaction is only listed in part.
+- Where an explanation gives a name, its control characters are escaped, as in `\u{a}`.
 - If a check runs into damage that was already on the disk, it fails with `damaged` and stores
   nothing. It doesn't look for such damage, and it isn't a way to repair a volume.
 - `format` is the only write that doesn't go through the guard. If it fails partway, the device holds

@@ -2,8 +2,10 @@
 
 pub module
 
+import error
+
 import ./device { BlockNumber }
-import ./directories { Entry }
+import ./directories { Entry, max_name_size }
 import ./inodes { Inode, Owner, no_block }
 import ./layout { InodeNumber }
 
@@ -55,7 +57,7 @@ fn pointer_text(block: BlockNumber) -> Text {
 }
 
 fn EntryChange.description(self, verb: Str) -> Text {
-  "directory {@directory} {verb} the name \"{@entry.name}\" for {@entry.kind.name} {@entry.inode}"
+  "directory {@directory} {verb} the name {name_text(@entry.name)} for {@entry.kind.name} {@entry.inode}"
 }
 
 fn BitChange.state(self) -> Str {
@@ -80,6 +82,9 @@ fn InodeChange.describe(self, edit lines: List<Text>) {
     lines.push("inode {@number}'s size: {was.size} -> {now.size}")
   }
 }
+
+// A name may hold a line break or a terminal's commands. Escaping a byte takes at most six.
+internal fn name_text(name: Str) -> Text { "\"{error.printable(name, 6 * max_name_size)}\"" }
 
 internal fn owner_text(owner: Owner?) -> Text {
   if owner is some(held) { "{held}" } else { "nobody" }

@@ -89,3 +89,9 @@ test "a name can't add a line to an explanation, or send commands to a terminal"
   names.insert(edit volume.draft, 2, Entry { name, inode: 99, kind: :file })
   expect refusal(edit volume) == ["{shown} in directory 2 names inode 99, which doesn't exist"]
 }
+
+test "the longest name is shown whole, though all of it is escaped" {
+  var volume = sample_volume()
+  volume.link("/a", "\u{7f}".repeat(255))
+  expect volume.check().changes.lines().last()?.count(`\u{7f}`) == 255
+}

@@ -2,7 +2,7 @@
 
 pub module
 
-import ./changes { owner_text }
+import ./changes { name_text, owner_text }
 import ./device { BlockNumber }
 import ./inodes { InodeFlaw, Kind, Owner }
 import ./layout { InodeNumber }
@@ -55,7 +55,8 @@ pub Violation is Shown {
     match self {
       :block(number, fault) => "block {number} {fault.explanation()}"
       :inode(number, fault) => "inode {number} {fault.explanation()}"
-      :entry(directory, name, fault) => "\"{name}\" in directory {directory} {fault.explanation()}"
+      :entry(directory, name, fault) =>
+        "{name_text(name)} in directory {directory} {fault.explanation()}"
     }
   }
 }
