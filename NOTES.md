@@ -5,6 +5,12 @@
   a format in the style of ext2.
 - SPEC.md doesn't say what makes a commit atomic. That's left to the device under the guard, such as
   a journal, which has to store all of a transaction or none of it.
+- Should a file's new block have to be written in the transaction that allocates it? Today it needn't
+  be, so a lost write passes, and the file shows a removed file's bytes. Refusing it would also refuse
+  a file system that reserves blocks without writing them.
+- How many is "a few related blocks"? Moving a directory reads all of its new ancestors (3,132 reads
+  at a depth of 50,000), and three bad writes to the tables can take 2,000 reads. A fixed limit would
+  need a limit on depth, and shorter explanations.
 
 ## Rules that must always hold
 1. A block that gains a pointer was allocated in the same transaction, or was handed over by exactly
@@ -30,8 +36,9 @@
   decoded; pointers, bits and link counts; and then sizes, loops and names' places. A leaked tree
   that's much larger than its transaction is only listed in part.
 - Where an explanation gives a name, its control characters are escaped, as in `\u{a}`.
-- If a check runs into damage that was already on the disk, it fails with `damaged` and stores
-  nothing. It doesn't look for such damage, and it isn't a way to repair a volume.
+- If a check runs into damage that was already on the disk, it fails with `damaged`, or refuses
+  the transaction as if that had done it. It doesn't look for such damage, so a transaction may also
+  pass beside it, and it isn't a way to repair a volume.
 - `format` is the only write that doesn't go through the guard. If it fails partway, the device holds
   the old volume or one that won't mount.
 - If the superblock has changed since a guard was opened, as after a `format` with other counts, its
