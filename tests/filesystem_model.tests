@@ -8,10 +8,10 @@ import ./full_check { check_whole_volume }
 import ./workload { Operation, Shape, all_paths, perform, random_operation }
 
 // A file is its size and the writes that made it, the latest last.
-data File { size: Int = 0, writes: List<(Int, List<u8>)> = [] }
+pub data File { size: Int = 0, writes: List<(Int, List<u8>)> = [] }
 
 // A path leads to a position in `files`, or to none if it's a directory.
-data Model { paths: Map<Text, Int?> = Map.of_pairs([("", none)]), files: List<File> = [] }
+pub data Model { paths: Map<Text, Int?> = Map.of_pairs([("", none)]), files: List<File> = [] }
 
 fn Model.file_at(self, path: Str) -> Int? { try @paths.get(path) }
 
@@ -22,7 +22,7 @@ fn Model.is_vacant(self, path: Str) -> Bool {
 }
 
 // Returns whether the operation is allowed.
-fn Model.apply(edit self, operation: Operation) -> Bool {
+pub fn Model.apply(edit self, operation: Operation) -> Bool {
   match operation {
     :create_file(path) => {
       if not @is_vacant(path) { return false }
@@ -85,7 +85,7 @@ fn File.read(self, offset: Int, count: Int) -> List<u8> {
   bytes
 }
 
-fn expect_same(volume: FileSystem, model: Model) {
+pub fn expect_same(volume: FileSystem, model: Model) {
   paths = all_paths(volume)
   expect (paths.files + paths.directories).sorted() == model.paths.keys().sorted()
   for path in paths.files {

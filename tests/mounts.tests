@@ -7,7 +7,7 @@ import ../filesystem { FileSystem }
 
 with Device = MemoryDisk.new(1000)
 
-const out_of_date = "the volume has changed since these operations began"
+pub const out_of_date = "the volume has changed since these operations began"
 
 fn two_mounts() -> (FileSystem, FileSystem) {
   filesystem.format(100)
