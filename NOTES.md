@@ -19,6 +19,9 @@
 3. A refused transaction changes nothing on disk, and the refusal says why.
 4. A transaction from correct operations always passes, in whatever order its blocks arrive.
 5. A check reads the transaction and a few related blocks. It never scans the volume.
+6. However several mounts' operations and commits are interleaved, the volume holds just what the
+   successful commits' operations would give if those commits were carried out one after another.
+7. A commit that's out of date changes nothing on disk, and a lone mount is never out of date.
 
 ## Other rules
 - Blocks are 1 KiB. A volume has fewer than 2^32 blocks and inodes, a file holds a little over
@@ -41,6 +44,8 @@
   pass beside it, and it isn't a way to repair a volume.
 - `format` is the only write that doesn't go through the guard. If it fails partway, the device holds
   the old volume or one that won't mount.
-- If the superblock has changed since a guard was opened, as after a `format` with other counts, its
-  checks and commits fail with `other_volume`. A stale mount's reads aren't checked, so mount again.
+- If the volume's layout has changed since a guard was opened, as after a `format` with other counts,
+  its checks and commits fail with `other_volume`. Such a mount's reads aren't checked, so mount again.
+- A transaction that rewrites blocks with what they held isn't a commit of nothing, so it puts other
+  mounts out of date. An operation that writes no block, such as a write of no bytes, isn't pending.
 - Writing no bytes to a file doesn't change its size.

@@ -14,11 +14,11 @@ import ./guard/model { Model }
 import ./guard/shape_rules { check_shape }
 import ./guard/versions { Versions }
 import ./inodes { no_block }
-import ./layout { InodeNumber, Layout, LayoutError }
+import ./layout { CommitCount, InodeNumber, Layout, LayoutError, commit_count }
 import ./violation { Violation }
 
 // A verdict only holds until the disk next changes, so every write to a device has to go through
-// one guard. A guard can't be copied, and does one commit at a time.
+// a guard. A guard can't be copied, and does one commit at a time.
 pub unique type Guard { pub readonly layout: Layout }
 
 // The transaction is sound if there are no violations.
@@ -37,12 +37,16 @@ pub fn Guard.open() -> Guard fails LayoutError | DiskError uses Device.read, Dev
   Guard { layout: Layout.load() }
 }
 
-// Says what a transaction would change and what's wrong with it, without storing it.
-pub fn Guard.check(self, transaction: Transaction) -> Report fails DiskError uses Device.read {
+// Says what a transaction would change and what's wrong with it, without storing it. `since` is
+// as for `commit`.
+pub fn Guard.check(self, transaction: Transaction, since: CommitCount? = none) -> Report
+    fails DiskError uses Device.read {
   // A verdict is about the volume that's on the device, and not one that used to be.
   claim every model: Model {
     if succeeds and model.describes(@layout, transaction) {
-      model.block(:before, 0) == @layout.superblock()
+      superblock = model.block(:before, 0)
+      @layout.has_superblock(superblock)
+        and (since is none or transaction.blocks.is_empty() or since == commit_count(superblock))
     }
   }
 
@@ -101,7 +105,11 @@ pub fn Guard.check(self, transaction: Transaction) -> Report fails DiskError use
 
   // The layout is all that a guard remembers, and a format or another device would make it wrong.
   var versions = Versions.new(@layout, transaction)
-  if versions.block(:before, 0) != @layout.superblock() { fail DiskError.other_volume }
+  superblock = versions.block(:before, 0)
+  if not @layout.has_superblock(superblock) { fail DiskError.other_volume }
+  if counted(transaction, since) is some(count) and count != commit_count(superblock) {
+    fail DiskError.out_of_date
+  }
 
   decoded = decode(edit versions)
   var report = Report { changes: decoded.changes, violations: decoded.violations }
@@ -118,8 +126,12 @@ pub fn Guard.check(self, transaction: Transaction) -> Report fails DiskError use
 }
 
 // Stores a transaction, unless it would break the volume.
-pub fn Guard.commit(edit self, transaction: Transaction) fails Refused | DiskError
-    uses Device.read, Device.commit {
+//
+// `since` is what `read_commit_count` gave before anything was read to make the transaction. If the
+// count has moved on, the commit fails with `out_of_date`, and otherwise it adds one to it. A
+// commit with no `since` does neither.
+pub fn Guard.commit(edit self, take transaction: Transaction, since: CommitCount? = none)
+    fails Refused | DiskError uses Device.read, Device.commit {
   // The device gets only the transaction that was checked, and only if nothing was wrong with it.
   claim before Device.commit(stored) {
     identical(stored, transaction)
@@ -139,7 +151,16 @@ pub fn Guard.commit(edit self, transaction: Transaction) fails Refused | DiskErr
 
   claim succeeds == (Device.commit returned :done)
 
-  report = @check(transaction)
+  report = @check(transaction, since)
   if not report.violations.is_empty() { fail Refused { violations: report.violations } }
+  if counted(transaction, since) is some(count) {
+    transaction.write(0, @layout.superblock(count +% 1))
+  }
+
   if Device.commit(transaction) is not :done { fail DiskError.commit_failed }
+}
+
+// An empty transaction is never out of date, and puts no other out of date.
+fn counted(transaction: Transaction, since: CommitCount?) -> CommitCount? {
+  if transaction.blocks.is_empty() { none } else { since }
 }

@@ -28,8 +28,14 @@ pub port Device {
 
 // After `commit_failed`, the device may hold either all of the transaction or none of it. `damaged`
 // means that what's on the disk was already broken, in that block or in something that leads to it.
-// `other_volume` means that the superblock is no longer the one that the guard was opened with.
-pub type DiskError = read_failed(BlockNumber) | commit_failed | damaged(BlockNumber) | other_volume
+// `other_volume` means that the superblock no longer has the layout that the guard was opened with.
+// `out_of_date` means that another commit got in first, so the operations have to be done again.
+pub type DiskError =
+  | read_failed(BlockNumber)
+  | commit_failed
+  | damaged(BlockNumber)
+  | other_volume
+  | out_of_date
 
 pub DiskError is Shown {
   fn text(self) -> Text {
@@ -38,6 +44,7 @@ pub DiskError is Shown {
       :commit_failed => "the device didn't confirm the commit"
       :damaged(number) => "the volume is already damaged, at block {number}"
       :other_volume => "the device no longer holds the volume that was opened"
+      :out_of_date => "the volume has changed since these operations began"
     }
   }
 }

@@ -11,11 +11,14 @@ import ./device {
 }
 import ./file_error { FileError }
 import ./inodes { Inode, Owner, encode_owner }
-import ./layout { InodeNumber, Layout, Table, inode_size, root }
+import ./layout { CommitCount, InodeNumber, Layout, Table, inode_size, read_commit_count, root }
 
 pub type Draft {
   pub readonly layout: Layout,
   pub pending: Transaction = Transaction {},
+  // The volume's count of commits, from just before the first edit in `pending` read anything.
+  pub readonly since: CommitCount? = none,
+  is_editing: Bool = false,
   // What `pending` held for each block that has been written since the last `checkpoint`.
   undo: Map<BlockNumber, Block?> = Map(),
   // Where the next searches of the bitmaps begin. They wrap around, so these are only hints.
@@ -24,6 +27,23 @@ pub type Draft {
 }
 
 pub fn Draft.new(layout: Layout) -> Draft { Draft { layout } }
+
+// Runs an edit, which may be made of others. If it's the first of a transaction, it sets `since`.
+internal fn Draft.editing<T: Owned, E>(edit self, change: fn(edit Draft) -> T fails E) -> T
+    fails DiskError | E {
+  has_begun = @since is not none and not @pending.blocks.is_empty()
+  if has_begun or @is_editing { return change(edit self) }
+
+  @since = read_commit_count()
+  @is_editing = true
+  outcome = change(edit self) catch problem {
+    @is_editing = false
+    fail problem
+  }
+
+  @is_editing = false
+  outcome
+}
 
 // Marks the state that `roll_back` returns to.
 pub fn Draft.checkpoint(edit self) { @undo = Map() }
@@ -41,6 +61,7 @@ pub fn Draft.roll_back(edit self) {
 // Hands over the pending transaction, and begins an empty one.
 pub fn Draft.take_pending(edit self) -> Transaction {
   @checkpoint()
+  @since = none
   replace(edit @pending, Transaction {})
 }
 
@@ -48,9 +69,12 @@ pub fn Draft.block(self, number: BlockNumber) -> Block fails DiskError uses Devi
   @pending.blocks.get(number) else read_block(number)
 }
 
-pub fn Draft.set_block(edit self, number: BlockNumber, contents: Block) {
-  if not @undo.has(number) { @undo[number] = @pending.blocks.get(number) }
-  @pending.write(number, contents)
+pub fn Draft.set_block(edit self, number: BlockNumber, contents: Block) fails DiskError
+    uses Device.read {
+  @editing((edit draft) => {
+    if not draft.undo.has(number) { draft.undo[number] = draft.pending.blocks.get(number) }
+    draft.pending.write(number, contents)
+  })
 }
 
 // Overwrites part of a block.
@@ -58,9 +82,11 @@ pub fn Draft.patch(edit self, number: BlockNumber, at: Size, bytes: [u8]) fails 
     uses Device.read {
   require at + bytes.size <= block_size
 
-  var contents = @block(number)
-  contents[at..at + bytes.size].copy_from(bytes)
-  @set_block(number, contents)
+  @editing((edit draft) => {
+    var contents = draft.block(number)
+    contents[at..at + bytes.size].copy_from(bytes)
+    draft.set_block(number, contents)
+  })
 }
 
 pub fn Draft.inode(self, number: InodeNumber) -> Inode fails DiskError uses Device.read {
@@ -87,16 +113,17 @@ pub fn Draft.set_bit(edit self, bitmap: Table, number: u32, is_set: Bool) fails 
   require bitmap.entry_bits == 1
 
   spot = @layout.spot(bitmap, number)
-  byte = @block(spot.block)[spot.at]
-  @patch(spot.block, spot.at, [if is_set { byte | spot.mask } else { byte & ~spot.mask }])
+  @editing((edit draft) => {
+    byte = draft.block(spot.block)[spot.at]
+    draft.patch(spot.block, spot.at, [if is_set { byte | spot.mask } else { byte & ~spot.mask }])
+  })
 }
 
 // Returns a block of zeros, which is recorded as this owner's. The caller sets the pointer to it.
 pub fn Draft.allocate_block(edit self, owner: Owner) -> BlockNumber fails FileError | DiskError
     uses Device.read {
-  found = @find_clear(:block_bitmap, @layout.data_start, @layout.block_count, @next_block)
+  found = @take_clear(:block_bitmap, @layout.data_start, @layout.block_count, @next_block)
   block = found else fail FileError.no_blocks
-  @set_bit(:block_bitmap, block, true)
   @set_owner(block, owner)
   @set_block(block, zero_block)
   @next_block = Int(block) + 1
@@ -111,9 +138,8 @@ pub fn Draft.free_block(edit self, block: BlockNumber) fails DiskError uses Devi
 
 pub fn Draft.allocate_inode(edit self, inode: Inode) -> InodeNumber fails FileError | DiskError
     uses Device.read {
-  found = @find_clear(:inode_bitmap, root, Int(@layout.inode_count) + 1, @next_inode)
+  found = @take_clear(:inode_bitmap, root, Int(@layout.inode_count) + 1, @next_inode)
   number = found else fail FileError.no_inodes
-  @set_bit(:inode_bitmap, number, true)
   @set_inode(number, inode)
   @next_inode = Int(number) + 1
   number
@@ -125,10 +151,14 @@ pub fn Draft.free_inode(edit self, number: InodeNumber) fails DiskError uses Dev
   @next_inode = min(@next_inode, number)
 }
 
-// Finds a clear bit in `first..end`, beginning at the hint.
-fn Draft.find_clear(self, bitmap: Table, first: Int, end: Int, hint: Int) -> u32? {
+// Finds a clear bit in `first..end`, beginning at the hint, and sets it.
+fn Draft.take_clear(edit self, bitmap: Table, first: Int, end: Int, hint: Int) -> u32? {
   middle = max(first, hint)
-  @first_clear(bitmap, middle, end) else @first_clear(bitmap, first, middle)
+  @editing((edit draft) => {
+    found = draft.first_clear(bitmap, middle, end) else draft.first_clear(bitmap, first, middle)
+    if found is some(number) { draft.set_bit(bitmap, number, true) }
+    found
+  })
 }
 
 fn Draft.first_clear(self, bitmap: Table, from: Int, end: Int) -> u32? {

@@ -13,9 +13,9 @@ import ./file_error { FileError }
 import ./fs/contents
 import ./fs/names
 import ./inodes { Inode, Kind }
-import ./layout { InodeNumber, Layout, LayoutError, root }
+import ./layout { InodeNumber, Layout, LayoutError, read_commit_count, root }
 
-// Mount a device only once at a time.
+// A device may have several mounts. A commit puts the others' pending operations out of date.
 pub unique type FileSystem {
   // The pending transaction, and raw edits to it.
   pub draft: Draft,
@@ -61,12 +61,15 @@ pub fn FileSystem.commit(edit self) fails Refused | DiskError uses Device.read, 
   claim never uses Device.commit except [Guard.commit]
   claim @draft.pending.blocks.is_empty()
 
-  @guard.commit(@draft.take_pending())
+  // Blocks that were put straight into `pending` have no `since`, but their commit still counts.
+  since = @draft.since
+  transaction = @draft.take_pending()
+  @guard.commit(transaction, since else read_commit_count())
 }
 
 // Asks the guard about the pending transaction, without committing it.
 pub fn FileSystem.check(self) -> Report fails DiskError uses Device.read {
-  @guard.check(@draft.pending)
+  @guard.check(@draft.pending, @draft.since)
 }
 
 // Forgets every operation since the last commit.
@@ -164,9 +167,9 @@ pub fn FileSystem.stat(self, path: Str) -> (InodeNumber, Inode) fails FileError 
 }
 
 // Half an operation would be refused, and would take the rest of the transaction with it.
-fn FileSystem.attempt<E>(edit self, operation: fn(edit Draft) fails E) fails E {
+fn FileSystem.attempt<E>(edit self, operation: fn(edit Draft) fails E) fails DiskError | E {
   @draft.checkpoint()
-  operation(edit @draft) catch problem {
+  @draft.editing(operation) catch problem {
     @draft.roll_back()
     fail problem
   }

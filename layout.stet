@@ -1,6 +1,6 @@
 // Where things are on a volume. Its regions come in this order, and its numbers are little-endian:
 //
-//   superblock     block 0, which holds the two counts and never changes
+//   superblock     block 0, which holds the counts of blocks, inodes and commits
 //   inode bitmap   a bit for each inode
 //   block bitmap   a bit for each block
 //   owner table    8 bytes for each block, which say what points to it
@@ -14,6 +14,9 @@ pub module
 import ./device { Block, BlockNumber, Device, DiskError, block_size, read_block, zero_block }
 
 pub type InodeNumber = u32
+
+// Goes up with each commit of a mount. It's the only part of a superblock that ever changes.
+pub type CommitCount = u64
 
 pub const root: InodeNumber = 1
 pub const owner_size = 8
@@ -86,19 +89,31 @@ pub fn Layout.load() -> Layout fails LayoutError | DiskError uses Device.read, D
     fail LayoutError.not_a_volume
   }
 
-  if block != layout.superblock() or layout.block_count > Device.block_count() {
+  if not layout.has_superblock(block) or layout.block_count > Device.block_count() {
     fail LayoutError.not_a_volume
   }
 
   layout
 }
 
-pub fn Layout.superblock(self) -> Block {
+pub fn Layout.superblock(self, commits: CommitCount = 0) -> Block {
   var block = zero_block
   block[..8].copy_from(magic.bytes)
   block.store_le32(8, @block_count)
   block.store_le32(12, @inode_count)
+  block.store_le64(16, commits)
   block
+}
+
+// Whether this is the superblock of a volume with this layout, after any number of commits.
+pub fn Layout.has_superblock(self, block: Block) -> Bool {
+  block == @superblock(commit_count(block))
+}
+
+pub fn commit_count(superblock: Block) -> CommitCount { superblock.load_le64(16) }
+
+pub fn read_commit_count() -> CommitCount fails DiskError uses Device.read {
+  commit_count(read_block(0))
 }
 
 pub fn Layout.is_data(self, block: BlockNumber) -> Bool { @data_start <= block < @block_count }

@@ -45,9 +45,17 @@ test "a superblock reads back, if its volume fits the device" with Device = Memo
   expect Layout.load() fails LayoutError.not_a_volume
 }
 
+test "a superblock reads back after any number of commits" (commits: u64)
+    with Device = MemoryDisk.new(100) {
+  var transaction = Transaction {}
+  transaction.write(0, Layout.new(100, 9).superblock(commits))
+  expect Device.commit(transaction) == :done
+  expect Layout.load() == Layout.new(100, 9) and read_commit_count() == commits
+}
+
 test "a superblock with a wrong byte isn't a volume's" with Device = MemoryDisk.new(100) {
   var block = Layout.new(100, 9).superblock(), transaction = Transaction {}
-  block[each(0, 7, 16, block_size - 1)] ^= 1
+  block[each(0, 7, 24, block_size - 1)] ^= 1
   transaction.write(0, block)
   expect Device.commit(transaction) == :done
   expect Layout.load() fails LayoutError.not_a_volume

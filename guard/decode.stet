@@ -63,7 +63,7 @@ pub fn decode(edit versions: Versions) -> Decoded {
 
     match versions.layout.region(number) {
       :outside => decoded.violations.push(:block(number, :outside_volume))
-      :superblock => if versions.transaction.blocks[number] != versions.layout.superblock() {
+      :superblock => if versions.block(:before, number) != versions.transaction.blocks[number] {
         decoded.violations.push(:block(number, :superblock_changed))
       }
       :table(table, first) => decoded.compare_table(edit versions, number, table, first)

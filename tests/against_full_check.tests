@@ -31,6 +31,10 @@ fn harm(shape: Shape, transaction: Transaction) -> Text? {
     return "a write is off the disk"
   }
 
+  if transaction.blocks.get(0) is some(written) and written[16..24] != read_block(0)[16..24] {
+    return "the count of commits is overwritten"
+  }
+
   with Device = Preview { transaction } {
     check_whole_volume(shape.block_count, shape.inode_count) catch Broken(broken) {
       return broken.why
@@ -137,18 +141,20 @@ test "the guard refuses exactly the transactions that would break the volume" (s
   }
 }
 
-test "two file systems that overlook each other's commits can't break the volume" (seed: u32) {
+test "a transaction that overlooks another's commit can't break the volume" (seed: u32) {
   set_time_limit(120s)
   shape = each(Shape.all)
   with Device = MemoryDisk.new(shape.block_count) {
     var rng = random.new(seed), first = used_volume(shape, edit rng), second = filesystem.mount()
+    var guard = Guard.open()
     for _ in 0..shape.rounds(10) {
       perform_random(edit first, edit rng, 2)
       perform_random(edit second, edit rng, 2)
       first.commit()
-      is_harmless = harm(shape, second.draft.pending) is none
-      expect second.check().violations.is_empty() == is_harmless
-      second.commit() catch Refused(_) {}
+      transaction = second.draft.take_pending()
+      is_harmless = harm(shape, transaction) is none
+      expect guard.check(transaction).violations.is_empty() == is_harmless
+      guard.commit(transaction) catch Refused(_) {}
       check_whole_volume(shape.block_count, shape.inode_count)
     }
   }
@@ -169,7 +175,7 @@ test "a check of a volume that's already damaged ends without a panic" (seed: u3
       // A damaged superblock stops every check at once, so it's mended for the rounds to come.
       var mend = Transaction {}
       mend.write(0, guard.layout.superblock())
-      if read_block(0) != guard.layout.superblock() {
+      if not guard.layout.has_superblock(read_block(0)) {
         expect guard.check(mend) fails DiskError.other_volume
         _ = Device.commit(mend)
       }

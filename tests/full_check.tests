@@ -58,6 +58,7 @@ pub fn walk_whole_volume(block_count: Int, inode_count: Int) -> Structure {
   superblock[..8].copy_from("CGUARD01".bytes)
   superblock.store_le32(8, u32(block_count))
   superblock.store_le32(12, u32(inode_count))
+  superblock[16..24].copy_from(read_block(0)[16..24])  // Any count of commits will do.
 
   inode_bitmap = zeros(inode_count / 8 + 1)
   block_bitmap = zeros(block_count.ceil_div(8))

@@ -1,9 +1,11 @@
 // Several mounts of one device.
 
-import ../commitguard { Refused }
-import ../device { Device, MemoryDisk }
+import ../commitguard { Guard, Refused }
+import ../device { Device, DiskError, MemoryDisk, Transaction, block_size, zero_block }
 import ../file_error { FileError }
 import ../filesystem { FileSystem }
+import ../inodes { Inode, Owner }
+import ../layout { read_commit_count }
 
 with Device = MemoryDisk.new(1000)
 
@@ -101,4 +103,141 @@ test "a refused commit, or a commit of nothing, puts nobody out of date" {
   a.commit()
   b.commit()
   expect stored_files() == ["a=one", "b="]
+}
+
+test "a transaction is out of date if what it only read has changed, or has changed back" {
+  var (a, b) = two_mounts()
+  add_file(edit a, "/rate", "1")
+  a.commit()
+
+  b.create_file("/copy")
+  a.write("/rate", 0, "2")
+  a.commit()
+  b.write("/copy", 0, b.read("/rate", 0, 1))
+  if each(false, true) {
+    a.write("/rate", 0, "1")
+    a.commit()
+  }
+
+  expect_out_of_date(edit b)
+}
+
+test "a raw edit begins a transaction too" {
+  var (a, b) = two_mounts()
+  add_file(edit a, "/a", "one")
+  a.commit()
+
+  (number, inode) = b.stat("/a")
+  block = inode.pointers[0]
+  match each(0..9) {
+    0 => b.draft.set_block(block, zero_block)
+    1 => b.draft.patch(block, 0, "two")
+    2 => b.draft.set_inode(number, Inode { ..inode, size: 2 })
+    3 => b.draft.set_owner(block, none)
+    4 => b.draft.set_bit(:block_bitmap, block, false)
+    5 => _ = b.draft.allocate_block(Owner.in_inode(number, :file, 1))
+    6 => b.draft.free_block(block)
+    7 => _ = b.draft.allocate_inode(inode)
+    else => b.draft.free_inode(number)
+  }
+
+  a.remove("/a")
+  a.commit()
+  expect_out_of_date(edit b)
+}
+
+test "a mount that's left with nothing pending is never out of date" {
+  var (a, b) = two_mounts()
+  match each(0..4) {
+    0 => {
+      b.create_file("/dropped")
+      b.abort()
+    }
+    1 => {
+      b.create_file("/dropped")
+      b.draft.roll_back()
+    }
+    2 => expect b.draft.patch(1000, 0, "off the disk") fails DiskError.read_failed(1000)
+    else => {
+      add_file(edit b, "/full", "")
+      b.commit()
+      expect b.write("/full", 0, List.filled(1000 * block_size, u8(1))) fails FileError.no_blocks
+    }
+  }
+
+  a.create_file("/a")
+  a.commit()
+  expect b.check().violations.is_empty()
+  if each(false, true) { b.commit() }
+  b.create_file("/b")
+  b.commit()
+  expect stored_files()[..2] == ["a=", "b="]
+}
+
+test "a commit of blocks that were put straight into the transaction counts too" {
+  var (a, b) = two_mounts()
+  add_file(edit a, "/a", "one")
+  a.commit()
+
+  b.write("/a", 0, "two")
+  a.draft.pending.write(a.stat("/a").1.pointers[0], ['x'; block_size])
+  a.commit()
+  expect_out_of_date(edit b)
+  expect stored_files() == ["a=xxx"]
+}
+
+test "a lone mount carries on after a commit that wasn't confirmed, stored or not" {
+  var (volume, _) = two_mounts()
+  volume.create_file("/a")
+  is_stored = each(false, true)
+  Device.commit.answer_next(:failed)
+  expect volume.commit() fails DiskError.commit_failed
+  if is_stored {
+    unconfirmed = Device.commit.calls.last()?.args.transaction else panic("it was just called")
+    expect Device.commit(unconfirmed) == :done
+  }
+
+  volume.create_file("/b")
+  volume.commit()
+  expect stored_files() == if is_stored { ["a=", "b="] } else { ["b="] }
+}
+
+test "a bug that overwrites the count of commits is refused" {
+  var (volume, _) = two_mounts()
+  volume.create_file("/a")
+  volume.commit()
+  volume.draft.set_block(0, volume.draft.layout.superblock(each(0, 2, 99)))
+  expect volume.commit() fails Refused(refused)
+    and refused.violations == [:block(0, :superblock_changed)]
+}
+
+test "a volume with zeros where the count of commits is, as older ones have, mounts" {
+  var (a, _) = two_mounts()
+  add_file(edit a, "/a", "one")
+  a.commit()
+
+  var older = Transaction {}, superblock = zero_block
+  superblock[..16].copy_from(concat(["CGUARD01", u32(1000).le_bytes(), u32(100).le_bytes()]))
+  older.write(0, superblock)
+  expect Device.commit(older) == :done
+
+  var b = filesystem.mount()
+  add_file(edit b, "/b", "two")
+  b.commit()
+  expect stored_files() == ["a=one", "b=two"]
+}
+
+test "a caller of the guard takes part by saying when its transaction began" {
+  var (a, b) = two_mounts(), guard = Guard.open()
+  since = read_commit_count()
+  a.create_file("/a")
+  b.create_file("/b")
+  transaction = a.draft.take_pending()
+  guard.commit(transaction, since)
+  expect_out_of_date(edit b)
+  expect guard.commit(transaction, since) fails DiskError.out_of_date
+
+  // Without that, the device gets just what the caller gave.
+  guard.commit(transaction)
+  expect Device.commit.calls.last()?.args.transaction == transaction
 }
