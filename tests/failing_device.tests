@@ -10,9 +10,9 @@ import ./workload { Operation, perform }
 with Device = MemoryDisk.new(block_count)
 
 // Fails the read or the commit that has this many others before it.
-type Failing { reads_before: Int = -1, commits_before: Int = -1 }
+pub data Failing { reads_before: Int = -1, commits_before: Int = -1 }
 
-Failing is Device {
+pub Failing is Device {
   forward block_count
 
   fn read(edit self, number: BlockNumber) -> Device.read {

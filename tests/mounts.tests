@@ -6,6 +6,7 @@ import ../file_error { FileError }
 import ../filesystem { FileSystem }
 import ../inodes { Inode, Owner }
 import ../layout { read_commit_count }
+import ./failing_device { Failing }
 
 with Device = MemoryDisk.new(1000)
 
@@ -240,4 +241,27 @@ test "a caller of the guard takes part by saying when its transaction began" {
   // Without that, the device gets just what the caller gave.
   guard.commit(transaction)
   expect Device.commit.calls.last()?.args.transaction == transaction
+}
+
+test "a format doesn't let a transaction from before it undo a commit after it" {
+  var (a, b) = two_mounts()
+  for number in 0..each(0..4) {
+    a.create_file("/before{number}")
+    a.commit()
+  }
+
+  add_file(edit b, "/b", "two")
+  if each(false, true) {
+    with Device = Failing { commits_before: 1 } {
+      expect filesystem.format(100) fails DiskError.commit_failed
+    }
+  }
+
+  filesystem.format(100)
+  for number in 0..each(0..4) {
+    a.create_file("/after{number}")
+    a.commit()
+  }
+
+  expect_out_of_date(edit b)
 }
