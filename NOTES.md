@@ -43,7 +43,7 @@
   the transaction as if that had done it. It doesn't look for such damage, so a transaction may also
   pass beside it, and it isn't a way to repair a volume.
 - `format` is the only write that doesn't go through the guard. If it fails partway, the device holds
-  the old volume or one that won't mount.
+  the old volume or one that won't mount. It puts any mount's pending operations out of date.
 - If the volume's layout has changed since a guard was opened, as after a `format` with other counts,
   its checks and commits fail with `other_volume`. Such a mount's reads aren't checked, so mount again.
 - A transaction that rewrites blocks with what they held isn't a commit of nothing, so it puts other

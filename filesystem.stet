@@ -6,14 +6,16 @@
 pub module
 
 import ./commitguard { Guard, Refused, Report }
-import ./device { Device, DiskError, Transaction, zero_block }
+import ./device { Device, DiskError, Transaction, read_block, zero_block }
 import ./directories { Entry }
 import ./draft { Draft }
 import ./file_error { FileError }
 import ./fs/contents
 import ./fs/names
 import ./inodes { Inode, Kind }
-import ./layout { InodeNumber, Layout, LayoutError, read_commit_count, root }
+import ./layout {
+  InodeNumber, Layout, LayoutError, cleared_superblock, commit_count, read_commit_count, root,
+}
 
 // A device may have several mounts. A commit puts the others' pending operations out of date.
 pub unique type FileSystem {
@@ -29,18 +31,22 @@ const format_batch = 256
 pub fn format(inode_count: u32) fails LayoutError | FileError | DiskError uses Device {
   layout = Layout.new(Device.block_count(), inode_count)
 
+  // If the count began again, it could come back to where some mount's pending transaction began.
+  earlier = read_block(0)
+  commits = if earlier == zero_block { 0 } else { commit_count(earlier) +% 1 }
+
   // The superblock is cleared first and written last, so half a volume can't be mounted.
   for first in 0..layout.data_start by format_batch {
     var batch = Transaction {}
     for number in first..min(first + format_batch, layout.data_start) {
-      batch.write(u32(number), zero_block)
+      batch.write(u32(number), if number == 0 { cleared_superblock(commits) } else { zero_block })
     }
 
     store_unchecked(batch)
   }
 
   var draft = Draft.new(layout)
-  draft.set_block(0, layout.superblock())
+  draft.set_block(0, layout.superblock(commits))
   _ = draft.allocate_inode(Inode { kind: :directory, links: 1, parent: root })
   store_unchecked(draft.pending)
 }

@@ -15,7 +15,8 @@ import ./device { Block, BlockNumber, Device, DiskError, block_size, read_block,
 
 pub type InodeNumber = u32
 
-// Goes up with each commit of a mount. It's the only part of a superblock that ever changes.
+// Goes up with each commit of a mount, and is the only part of a superblock that ever changes. It
+// wraps around, since a format carries it on from whatever the device held.
 pub type CommitCount = u64
 
 pub const root: InodeNumber = 1
@@ -97,10 +98,16 @@ pub fn Layout.load() -> Layout fails LayoutError | DiskError uses Device.read, D
 }
 
 pub fn Layout.superblock(self, commits: CommitCount = 0) -> Block {
-  var block = zero_block
+  var block = cleared_superblock(commits)
   block[..8].copy_from(magic.bytes)
   block.store_le32(8, @block_count)
   block.store_le32(12, @inode_count)
+  block
+}
+
+// What block 0 holds during a format. It keeps the count, but can't be mounted.
+internal fn cleared_superblock(commits: CommitCount) -> Block {
+  var block = zero_block
   block.store_le64(16, commits)
   block
 }
