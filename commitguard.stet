@@ -14,7 +14,7 @@ import ./guard/model { Model }
 import ./guard/shape_rules { check_shape }
 import ./guard/versions { Versions }
 import ./inodes { no_block }
-import ./layout { CommitCount, InodeNumber, Layout, LayoutError, commit_count }
+import ./layout { CommitCount, InodeNumber, Layout, LayoutError, commit_count, read_commit_count }
 import ./violation { Violation }
 
 // A verdict only holds until the disk next changes, so every write to a device has to go through
@@ -151,13 +151,21 @@ pub fn Guard.commit(edit self, take transaction: Transaction, since: CommitCount
 
   claim succeeds == (Device.commit returned :done)
 
-  report = @check(transaction, since)
-  if not report.violations.is_empty() { fail Refused { violations: report.violations } }
-  if counted(transaction, since) is some(count) {
-    transaction.write(0, @layout.superblock(count +% 1))
+  // A commit that lands during the check spoils its verdict, whatever that is.
+  began = counted(transaction, since)
+  report = @check(transaction, since) catch DiskError.damaged(block) {
+    confirm_count(began)
+    fail DiskError.damaged(block)
   }
 
+  confirm_count(began)
+  if not report.violations.is_empty() { fail Refused { violations: report.violations } }
+  if began is some(count) { transaction.write(0, @layout.superblock(count +% 1)) }
   if Device.commit(transaction) is not :done { fail DiskError.commit_failed }
+}
+
+fn confirm_count(began: CommitCount?) {
+  if began is some(count) and read_commit_count() != count { fail DiskError.out_of_date }
 }
 
 // An empty transaction is never out of date, and puts no other out of date.
