@@ -26,9 +26,15 @@ pub data Report { changes: Changes, violations: List<Violation> }
 
 pub data Refused { violations: List<Violation> }
 
+// So that a refusal's text fits in a log.
+const most_reasons_shown = 10
+
 pub Refused is Shown {
   fn text(self) -> Text {
-    "the transaction was refused: {@violations.map(violation => "{violation}").join("; ")}"
+    var reasons = @violations.first_items(most_reasons_shown).map(violation => "{violation}")
+    left_out = @violations.size - reasons.size
+    if left_out > 0 { reasons.push("and {left_out} more") }
+    "the transaction was refused: {reasons.join("; ")}"
   }
 }
 

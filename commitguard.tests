@@ -1,4 +1,4 @@
-import ./device { MemoryDisk }
+import ./device { MemoryDisk, zero_block }
 import ./directories { Entry }
 import ./filesystem
 import ./fs/names
@@ -27,6 +27,45 @@ test "a refusal's text gives each of its reasons" {
   expect volume.commit() fails Refused(refused)
     and "{refused}"
       == "the transaction was refused: block 12 is freed, but file 5 (block 0) still points to it; inode 9 is free, but it's marked as allocated"
+}
+
+test "a refusal's text gives ten reasons, and counts the rest" with Device = MemoryDisk.new(1000) {
+  filesystem.format(100)
+  var volume = filesystem.mount()
+  for number in 0..=10 {
+    volume.create_file("/f{number}")
+    volume.write("/f{number}", 0, "x")
+  }
+
+  volume.commit()
+  (freed, ending) = each((10, ""), (11, "; and 1 more"))
+  for number in 0..freed {
+    volume.draft.free_block(volume.stat("/f{number}").1.pointers[0])
+  }
+
+  reasons = List.filled_by(
+    10,
+    n => "block {19 + n} is freed, but file {2 + n} (block 0) still points to it",
+  )
+  expect volume.commit() fails Refused(refused)
+    and refused.violations.size == freed
+    and "{refused}" == "the transaction was refused: {reasons.join("; ")}{ending}"
+}
+
+test "zeros on a block of the bitmap give a short text, and every violation"
+    with Device = MemoryDisk.new(20_000) {
+  filesystem.format(100)
+  var volume = filesystem.mount()
+  volume.create_file("/large")
+  volume.write("/large", 0, List.filled(18 << 20, u8(1)))
+  volume.commit()
+
+  volume.draft.set_block(volume.draft.layout.spot(:block_bitmap, 0).block + 1, zero_block)
+  expect volume.check().violations.size == 8192
+  expect volume.commit() fails Refused(refused)
+    and refused.violations.size == 8192
+    and "{refused}".count("; ") == 10
+    and "{refused}".ends_with("; and 8182 more")
 }
 
 test "a transaction that couldn't be checked isn't stored" {
