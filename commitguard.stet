@@ -47,7 +47,8 @@ pub fn Guard.open() -> Guard fails LayoutError | DiskError uses Device.read, Dev
 // as for `commit`.
 pub fn Guard.check(self, transaction: Transaction, since: CommitCount? = none) -> Report
     fails DiskError uses Device.read {
-  // A verdict is about the volume that's on the device, and not one that used to be.
+  // A verdict is about the volume that's on the device, and not one that used to be, and is only
+  // given on a transaction that isn't out of date.
   claim every model: Model {
     if succeeds and model.describes(@layout, transaction) {
       superblock = model.block(:before, 0)
@@ -138,21 +139,43 @@ pub fn Guard.check(self, transaction: Transaction, since: CommitCount? = none) -
 // commit with no `since` does neither.
 pub fn Guard.commit(edit self, take transaction: Transaction, since: CommitCount? = none)
     fails Refused | DiskError uses Device.read, Device.commit {
-  // The device gets only the transaction that was checked, and only if nothing was wrong with it.
-  claim before Device.commit(stored) {
-    identical(stored, transaction)
-      and last Guard.check(_, checked) returned verdict
+  // The device gets nothing unless the transaction was checked, and nothing was wrong with it.
+  claim before Device.commit(_) {
+    last Guard.check(_, checked, _) returned verdict
       and identical(checked, transaction)
       and verdict.violations.is_empty()
   }
 
-  // A refusal gives a reason and changes nothing, and a sound transaction is always passed on.
+  // It gets just that transaction. One with blocks and a `since` also takes the count a step on,
+  // and the last thing that was read has to be a superblock whose count is still `since`.
+  claim before Device.commit(stored) {
+    if since is some(count) and not transaction.blocks.is_empty() {
+      has_just_read_count(count)
+        and stored.blocks.get(0) is some(next)
+        and (old self).layout.has_superblock(next)
+        and commit_count(next) == count +% 1
+        and every block: BlockNumber {
+          block == 0 or stored.blocks.get(block) == transaction.blocks.get(block)
+        }
+    } else {
+      identical(stored, transaction)
+    }
+  }
+
+  claim if fails DiskError.out_of_date { Device.commit never called }
+
+  // A refusal gives a reason and changes nothing, and a sound transaction is always passed on,
+  // unless its count can't be confirmed.
   claim if fails Refused(refused) {
     not refused.violations.is_empty() and Device.commit never called
   }
 
   claim after Guard.check returned verdict {
-    not verdict.violations.is_empty() or Device.commit called
+    not verdict.violations.is_empty()
+      or Device.commit called
+      or (since is some(count)
+        and not (old transaction).blocks.is_empty()
+        and not has_just_read_count(count))
   }
 
   claim succeeds == (Device.commit returned :done)
@@ -168,6 +191,13 @@ pub fn Guard.commit(edit self, take transaction: Transaction, since: CommitCount
   if not report.violations.is_empty() { fail Refused { violations: report.violations } }
   if began is some(count) { transaction.write(0, @layout.superblock(count +% 1)) }
   if Device.commit(transaction) is not :done { fail DiskError.commit_failed }
+}
+
+spec fn has_just_read_count(count: CommitCount) -> Bool {
+  last Device.read(number) returned answer
+    and number == 0
+    and answer is :ok(superblock)
+    and commit_count(superblock) == count
 }
 
 fn confirm_count(began: CommitCount?) {

@@ -98,6 +98,8 @@ pub fn Layout.load() -> Layout fails LayoutError | DiskError uses Device.read, D
 }
 
 pub fn Layout.superblock(self, commits: CommitCount = 0) -> Block {
+  claim commit_count(result) == commits
+
   var block = cleared_superblock(commits)
   block[..8].copy_from(magic.bytes)
   block.store_le32(8, @block_count)
