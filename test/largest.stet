@@ -1,8 +1,8 @@
 // Runs the guard on the largest volume that the format allows, at its last block and at the last
-// byte of the largest file.
+// byte of the largest file, with a second mount that's left out of date.
 
 import ../filesystem
-import ../device { Device, MemoryDisk }
+import ../device { Device, DiskError, MemoryDisk }
 import ../inodes { Owner, max_file_size }
 
 const block_count: u32 = 0xffff_ffff
@@ -34,10 +34,21 @@ fn main() -> u8 {
 
     is_intact = volume.read("/large", 0, 1) == [1]
       and volume.read("/large", max_file_size - 1, 9) == "z".bytes
+    var other = filesystem.mount()
+    other.write("/large", 0, List.filled(16 << 20, u8(2)))
     volume.remove("/large")
     volume.commit()
-    if is_refused and is_intact { return 0 }
-    Log.line("refused the bug: {is_refused}, read the file back: {is_intact}")
+    is_stopped = {
+      other.commit()
+      false
+    } catch DiskError.out_of_date {
+      true
+    }
+
+    if is_refused and is_intact and is_stopped { return 0 }
+    Log.line(
+      "refused the bug: {is_refused}, read the file back: {is_intact}, stopped the late commit: {is_stopped}"
+    )
     1
   }
 }

@@ -119,3 +119,18 @@ test "a bug that zeroes two blocks of the tables doesn't have the guard read eve
   // owners.
   expect reads_to_check(volume) == 2 + 2 + 25 + owner_blocks
 }
+
+test "a commit adds one read and one block to its check, however much it overwrites" {
+  var volume = empty_volume()
+  bytes = List.filled(each(1, 3000) * block_size, u8(1))
+  volume.create_file("/file")
+  volume.write("/file", 0, bytes)
+  volume.commit()
+  volume.write("/file", 0, bytes)
+
+  (checking, written) = (1 + reads_to_check(volume), volume.draft.pending.blocks.size)
+  before = Device.read.calls.size
+  volume.commit()
+  expect Device.read.calls.size - before == checking + 1
+  expect Device.commit.calls.last()?.args.transaction.blocks.size == written + 1
+}
