@@ -1,16 +1,10 @@
 # Notes
 
 ## Open questions about the spec
-- SPEC.md speaks of a "supplied" file system, and none was given. The package supplies its own, with
-  a format in the style of ext2.
-- SPEC.md doesn't say what makes a commit atomic. That's left to the device under the guard, such as
-  a journal, which has to store all of a transaction or none of it.
-- Should a file's new block have to be written in the transaction that allocates it? Today it needn't
-  be, so a lost write passes, and the file shows a removed file's bytes. Refusing it would also refuse
-  a file system that reserves blocks without writing them.
-- How many is "a few related blocks"? Moving a directory reads all of its new ancestors (3,132 reads
-  at a depth of 50,000), and three bad writes to the tables can take 2,000 reads. A fixed limit would
-  need a limit on depth, and shorter explanations.
+- Should `Device.commit` be able to store on a condition? Rule 6 holds however the mounts' calls are
+  interleaved. But if two tasks or processes are inside `commit` at once, both can read the count of
+  commits before either stores, and only the device could stop that. Today they have to hold a lock
+  around `commit`. A condition would move that duty to everyone who provides a device.
 
 ## Rules that must always hold
 1. A block that gains a pointer was allocated in the same transaction, or was handed over by exactly
@@ -24,17 +18,22 @@
 7. A commit that's out of date changes nothing on disk, and a lone mount is never out of date.
 
 ## Other rules
+- The package's own file system is the "supplied" one of SPEC.md.
+- For now, the device makes a commit atomic.
 - Blocks are 1 KiB. A volume has fewer than 2^32 blocks and inodes, a file holds a little over
   16 GiB and has up to 65,535 names, and a name is 1 to 255 bytes of UTF-8.
 - Every path starts at the root, and extra slashes are ignored. `.` and `..` are refused.
 - A directory turns a name away if all 12 of its buckets are full, which can take as few as 36 long names
   whose hashes collide with it. A directory keeps its blocks until it's removed.
+- A directory's depth has no limit, and a moved directory's ancestors count as related blocks. A few
+  thousand reads to explain a bad transaction are acceptable.
 - `rename` replaces a file with a file, and never replaces a directory. If both paths are names of
   one file, the first name goes.
 - An operation that fails leaves the pending transaction as it was. A commit that fails, for any
-  reason, drops all of the operations since the last one.
-- A write to a free block passes, as does a write that changes nothing, or a file block that is
-  allocated and never written.
+  reason, even one failed read, drops all of the operations since the last one.
+- A write to a free block passes, as does a write that changes nothing.
+- A file's new block needn't be written in the transaction that allocates it. The guard checks
+  structure, and a file system may have stored the bytes earlier.
 - A refusal lists the violations from the first of three stages that finds any: blocks that can't be
   decoded; pointers, bits and link counts; and then sizes, loops and names' places. A leaked tree
   that's much larger than its transaction is only listed in part.
@@ -48,4 +47,6 @@
   its checks and commits fail with `other_volume`. Such a mount's reads aren't checked, so mount again.
 - A transaction that rewrites blocks with what they held isn't a commit of nothing, so it puts other
   mounts out of date. An operation that writes no block, such as a write of no bytes, isn't pending.
+- Only `check` and `commit` say that a mount is out of date. Until then it sees its pending blocks
+  over the newer volume, so its reads may be wrong, and an operation may fail, even with `damaged`.
 - Writing no bytes to a file doesn't change its size.
