@@ -15,7 +15,8 @@
 5. A check reads the transaction and a few related blocks. It never scans the volume.
 6. However several mounts' operations and commits are interleaved, the volume holds just what the
    successful commits' operations would give if those commits were carried out one after another.
-7. A commit that's out of date changes nothing on disk, and a lone mount is never out of date.
+7. A commit that's out of date changes nothing on disk, and a lone mount is never out of date, unless
+   its volume is formatted under it.
 
 ## Other rules
 - The package's own file system is the "supplied" one of SPEC.md.
