@@ -1,26 +1,39 @@
 # Notes
 
 ## Open questions about the spec
-- Should `Device.commit` be able to store on a condition? Rule 6 holds however the mounts' calls are
-  interleaved. But if two tasks or processes are inside `commit` at once, both can read the count of
-  commits before either stores, and only the device could stop that. Today they have to hold a lock
-  around `commit`. A condition would move that duty to everyone who provides a device.
+- How should a directory that's too large for the journal's room be removed? A file can be shrunk over
+  several commits, but a directory keeps its blocks until it's removed, and then frees them all at
+  once. So one whose blocks are spread widely enough stays, even when it's empty.
 
 ## Rules that must always hold
 1. A block that gains a pointer was allocated in the same transaction, or was handed over by exactly
    one previous owner. No block ends up shared, leaked, or free while it's in use.
 2. Link counts match the names, no name leads to a free inode, and nothing is cut off from the root.
-3. A refused transaction changes nothing on disk, and the refusal says why.
-4. A transaction from correct operations always passes, in whatever order its blocks arrive.
+3. A refused transaction changes nothing on disk, not even in a journal, and the refusal says why.
+4. A transaction from correct operations always passes, in whatever order its blocks arrive. On a
+   journal, it has to fit the room too.
 5. A check reads the transaction and a few related blocks. It never scans the volume.
 6. However several mounts' operations and commits are interleaved, the volume holds just what the
    successful commits' operations would give if those commits were carried out one after another.
-7. A commit that's out of date changes nothing on disk, and a lone mount is never out of date, unless
-   its volume is formatted under it.
+7. A commit that's out of date changes nothing on disk, not even in a journal, and a lone mount is
+   never out of date, unless its volume is formatted under it.
+8. Wherever the power is cut under a journal, the reopened volume holds every commit that succeeded,
+   and all or none of the one under way, files' bytes included.
+9. A commit that's too large for the room changes nothing on disk, not even in the journal.
+10. Recovery never copies a damaged block of the journal to the volume, and its work depends on the
+    room, never on the volume's size.
 
 ## Other rules
 - The package's own file system is the "supplied" one of SPEC.md.
-- For now, the device makes a commit atomic.
+- The device makes a commit atomic, and the journal is such a device. A device doesn't store on a
+  condition, so tasks hold a lock around their commits.
+- A journal's room is at least 16, and has to leave the device at least one block.
+- Each block that a commit stores takes room, unless it's in the data area and was free before that
+  commit. Being refused or out of date comes before being too large, and a check doesn't look at room.
+- On a journal, a commit that's refused, out of date, too large or empty makes no write and no flush.
+  Any other flushes at most four times.
+- After a write or a flush fails, every read and commit fails until the disk is opened again. A read
+  that fails only fails its own call.
 - Blocks are 1 KiB. A volume has fewer than 2^32 blocks and inodes, a file holds a little over
   16 GiB and has up to 65,535 names, and a name is 1 to 255 bytes of UTF-8.
 - Every path starts at the root, and extra slashes are ignored. `.` and `..` are refused.
