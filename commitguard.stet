@@ -6,7 +6,7 @@
 pub module
 
 import ./changes { Changes }
-import ./device { BlockNumber, Device, DiskError, Transaction }
+import ./device { BlockNumber, Device, DiskError, Transaction, store }
 import ./guard/block_rules { check_blocks }
 import ./guard/decode { decode }
 import ./guard/link_rules { check_links }
@@ -190,7 +190,7 @@ pub fn Guard.commit(edit self, take transaction: Transaction, since: CommitCount
   confirm_count(began)
   if not report.violations.is_empty() { fail Refused { violations: report.violations } }
   if began is some(count) { transaction.write(0, @layout.superblock(count +% 1)) }
-  if Device.commit(transaction) is not :done { fail DiskError.commit_failed }
+  store(transaction)
 }
 
 spec fn has_just_read_count(count: CommitCount) -> Bool {

@@ -22,20 +22,24 @@ pub port Device {
   block_count() readonly -> u32
   read(number: BlockNumber) within forever -> ok(Block) | failed
 
-  // Has to store all of the transaction or none of it, even if it fails or the power does.
-  commit(transaction: Transaction) keeps within forever -> done | failed
+  // Has to store all of the transaction or none of it, even if it fails or the power does. A device
+  // that limits a transaction's size answers `no_room`, with the blocks of room that this one needs
+  // and those that there are, and stores none of it.
+  commit(transaction: Transaction) keeps within forever -> done | failed | no_room(Size, Size)
 }
 
 // After `commit_failed`, the device may hold either all of the transaction or none of it. `damaged`
 // means that what's on the disk was already broken, in that block or in something that leads to it.
 // `other_volume` means that the superblock no longer has the layout that the guard was opened with.
 // `out_of_date` means that another commit got in first, so the operations have to be done again.
+// `no_room` has the room that the transaction needs, and then the room that the journal has.
 pub type DiskError =
   | read_failed(BlockNumber)
   | commit_failed
   | damaged(BlockNumber)
   | other_volume
   | out_of_date
+  | no_room(Size, Size)
 
 pub DiskError is Shown {
   fn text(self) -> Text {
@@ -45,6 +49,8 @@ pub DiskError is Shown {
       :damaged(number) => "the volume is already damaged, at block {number}"
       :other_volume => "the device no longer holds the volume that was opened"
       :out_of_date => "the volume has changed since these operations began"
+      :no_room(needed, room) =>
+        "the transaction needs room for {needed} blocks, and the journal has {room}"
     }
   }
 }
@@ -52,6 +58,15 @@ pub DiskError is Shown {
 pub fn read_block(number: BlockNumber) -> Block fails DiskError uses Device.read {
   :ok(contents) = Device.read(number) else fail DiskError.read_failed(number)
   contents
+}
+
+// Gives the device a transaction, with no check.
+internal fn store(transaction: Transaction) fails DiskError uses Device.commit {
+  match Device.commit(transaction) {
+    :done => {}
+    :no_room(needed, room) => fail DiskError.no_room(needed, room)
+    else => fail DiskError.commit_failed
+  }
 }
 
 // A device in memory. Blocks of zeros take no space, so a large volume is cheap until it's filled.

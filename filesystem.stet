@@ -6,7 +6,7 @@
 pub module
 
 import ./commitguard { Guard, Refused, Report }
-import ./device { Device, DiskError, Transaction, read_block, zero_block }
+import ./device { Device, DiskError, Transaction, read_block, store, zero_block }
 import ./directories { Entry }
 import ./draft { Draft }
 import ./file_error { FileError }
@@ -24,10 +24,12 @@ pub unique type FileSystem {
   guard: Guard,
 }
 
-// How many blocks `format` clears in one transaction, so that its memory stays small.
+// How many blocks `format` clears in one transaction, so that its memory stays small. It clears
+// fewer if the device has no room for that many.
 const format_batch = 256
 
-// Makes an empty volume that fills the device, and destroys whatever was there.
+// Makes an empty volume that fills the device, and destroys whatever was there. It doesn't go
+// through the guard, which would have no consistent volume to start from.
 pub fn format(inode_count: u32) fails LayoutError | FileError | DiskError uses Device {
   layout = Layout.new(Device.block_count(), inode_count)
 
@@ -36,24 +38,29 @@ pub fn format(inode_count: u32) fails LayoutError | FileError | DiskError uses D
   commits = if earlier == zero_block { 0 } else { commit_count(earlier) +% 1 }
 
   // The superblock is cleared first and written last, so half a volume can't be mounted.
-  for first in 0..layout.data_start by format_batch {
+  var first = 0, batch_size = format_batch
+  while first < layout.data_start {
+    decreases Int(layout.data_start) - first + batch_size
+
+    end = min(first + batch_size, layout.data_start)
     var batch = Transaction {}
-    for number in first..min(first + format_batch, layout.data_start) {
+    for number in first..end {
       batch.write(u32(number), if number == 0 { cleared_superblock(commits) } else { zero_block })
     }
 
-    store_unchecked(batch)
+    store(batch) catch DiskError.no_room(needed, room) {
+      if not (0 < room < batch_size) { fail DiskError.no_room(needed, room) }
+      batch_size = room
+      continue
+    }
+
+    first = end
   }
 
   var draft = Draft.new(layout)
   draft.set_block(0, layout.superblock(commits))
   _ = draft.allocate_inode(Inode { kind: :directory, links: 1, parent: root })
-  store_unchecked(draft.pending)
-}
-
-// Only for `format`, which has no consistent volume for the guard to start from.
-fn store_unchecked(transaction: Transaction) {
-  if Device.commit(transaction) is not :done { fail DiskError.commit_failed }
+  store(draft.pending)
 }
 
 pub fn mount() -> FileSystem fails LayoutError | DiskError uses Device.read, Device.block_count {
