@@ -3,6 +3,7 @@
 pub module
 
 import ./device { Block, BlockNumber }
+import ./journal_error { JournalError }
 
 // A read sees the latest write. But until a flush succeeds, a power cut may keep, lose or tear each
 // write, in any combination. A write mustn't harm any block but its own.
@@ -11,4 +12,17 @@ pub port PlainDisk {
   read(number: BlockNumber) within forever -> ok(Block) | failed
   write(number: BlockNumber, contents: Block) keeps within forever -> done | failed
   flush() keeps within forever -> done | failed
+}
+
+internal fn read(number: BlockNumber) -> Block {
+  :ok(contents) = PlainDisk.read(number) else fail JournalError.disk_read_failed(number)
+  contents
+}
+
+internal fn write(number: BlockNumber, contents: Block) {
+  if PlainDisk.write(number, contents) is not :done { fail JournalError.disk_write_failed(number) }
+}
+
+internal fn flush() {
+  if PlainDisk.flush() is not :done { fail JournalError.disk_flush_failed }
 }

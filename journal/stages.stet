@@ -1,0 +1,39 @@
+// The order of a commit's writes. It has four stages, and each ends with a flush:
+//
+//   1. The log is written.
+//   2. The records are written. Once either is on the disk, the commit has happened.
+//   3. The log is copied to the device.
+//   4. The records are cleared, so that no old record can describe the next commit's log.
+
+import ../device { Block, Transaction, zero_block }
+import ../plain_disk
+import ./area { Area, Log, log_blocks, log_start, record_blocks }
+
+pub fn write_commit(area: Area, transaction: Transaction) {
+  // The superblock goes last. A mount that reads the new count of commits has to find the rest of
+  // that commit too, or it could build on old blocks and never be called out of date.
+  var numbers = transaction.blocks.keys()
+  numbers.sort_by(number => (number == 0, number))
+  log = Log.of(numbers, transaction)
+  for index in 0..log_blocks(log.entries) {
+    plain_disk.write(u32(log_start + index), log.block(index))
+  }
+
+  plain_disk.flush()
+  set_records(log.record().encode())
+  copy_to_device(area, log)
+  set_records(zero_block)
+}
+
+pub fn set_records(contents: Block) {
+  for number in record_blocks { plain_disk.write(number, contents) }
+  plain_disk.flush()
+}
+
+fn copy_to_device(area: Area, log: Log) {
+  for entry in 0..log.entries {
+    plain_disk.write(area.device_start + log.target(entry), log.contents(entry))
+  }
+
+  plain_disk.flush()
+}

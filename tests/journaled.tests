@@ -1,0 +1,52 @@
+// A formatted disk with a journal, for tests to cut the power to.
+
+import ../device { Device }
+import ../filesystem { FileSystem }
+import ../journal
+import ../plain_disk { PlainDisk }
+import ../simulated_disk { SimulatedDisk }
+import ./full_check { check_whole_volume }
+
+pub const disk_size = 1100
+pub const room = 16
+pub const inode_count = 100
+
+// A label, two records, and 17 blocks of log.
+pub const journal_size = 20
+
+pub fn formatted_disk() -> SimulatedDisk {
+  var disk = SimulatedDisk.new(disk_size)
+  with PlainDisk = edit disk {
+    journal.prepare(room)
+    with Device = journal.open() { filesystem.format(inode_count) }
+  }
+
+  disk
+}
+
+pub fn add_file(edit volume: FileSystem, path: Str, contents: [u8]) {
+  volume.create_file(path)
+  volume.write(path, 0, contents)
+}
+
+// The same, with one file committed.
+pub fn disk_with(path: Str, contents: Str) -> SimulatedDisk {
+  var disk = formatted_disk()
+  with PlainDisk = edit disk, Device = journal.open() {
+    var volume = filesystem.mount()
+    add_file(edit volume, path, contents)
+    volume.commit()
+  }
+
+  disk
+}
+
+// Opens the disk, expects a consistent volume, and returns its files as "name=contents".
+pub fn reopened_files(edit disk: SimulatedDisk) -> Text {
+  with PlainDisk = edit disk, Device = journal.open() {
+    check_whole_volume(disk_size - journal_size, inode_count)
+    volume = filesystem.mount()
+    files = volume.list("/")
+    files.map(file => "{file.name}={volume.read(file.name, 0, 99).utf8_lossy()}").join(" ")
+  }
+}
