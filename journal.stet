@@ -4,7 +4,7 @@ pub module
 
 import ./device { BlockNumber, Device, Transaction, zero_block }
 import ./journal/area { Area, decode_label, encode_label, label_block, least_room }
-import ./journal/stages { set_records, write_commit }
+import ./journal/stages { recover, set_records, write_commit }
 import ./journal_error { JournalError }
 import ./plain_disk { PlainDisk }
 
@@ -25,13 +25,14 @@ pub fn prepare(room: Int) fails JournalError
   plain_disk.flush()
 }
 
-// Returns the device that's made of the blocks that the journal doesn't take. A disk may be open
-// only once at a time.
+// Finishes or forgets a commit that was cut short, and returns the device that's made of the blocks
+// that the journal doesn't take. A disk may be open only once at a time.
 pub fn open() -> Journal fails JournalError uses PlainDisk {
   disk_size = PlainDisk.block_count()
   if disk_size == 0 { fail JournalError.no_journal }
   room = decode_label(plain_disk.read(label_block)) else fail JournalError.no_journal
-  area = Area.fit(room, disk_size) else fail JournalError.room_too_large
+  area = Area.fit(room, disk_size) else fail JournalError.damaged_journal
+  recover(area)
   Journal { area }
 }
 

@@ -6,8 +6,9 @@
 //   4. The records are cleared, so that no old record can describe the next commit's log.
 
 import ../device { Block, Transaction, zero_block }
+import ../journal_error { JournalError }
 import ../plain_disk
-import ./area { Area, Log, log_blocks, log_start, record_blocks }
+import ./area { Area, Log, Record, log_blocks, log_start, record_blocks }
 
 pub fn write_commit(area: Area, transaction: Transaction) {
   // The superblock goes last. A mount that reads the new count of commits has to find the rest of
@@ -23,6 +24,41 @@ pub fn write_commit(area: Area, transaction: Transaction) {
   set_records(log.record().encode())
   copy_to_device(area, log)
   set_records(zero_block)
+}
+
+// Takes up a commit again at stage 2 if either record is whole, and otherwise at stage 4.
+//
+// If the last program stopped with the power on, what's read here may never have been flushed. So
+// whatever the later stages rely on is written and flushed again, even where it reads as it should.
+pub fn recover(area: Area) {
+  for at, number in record_blocks {
+    record = Record.decode(plain_disk.read(number)) else continue
+    log = read_log(area, record)
+
+    // Only the other one is written, since a cut could tear the one record that's whole.
+    plain_disk.write(record_blocks[1 - at], record.encode())
+    plain_disk.flush()
+    copy_to_device(area, log)
+    break
+  }
+
+  set_records(zero_block)
+}
+
+// The log was flushed before its record was written, so if they disagree, no power cut did that.
+fn read_log(area: Area, record: Record) -> Log {
+  if record.entries > area.room { fail JournalError.damaged_journal }
+  var log = Log { entries: record.entries, bytes: [] }
+  for index in 0..log_blocks(log.entries) {
+    log.bytes.extend(plain_disk.read(u32(log_start + index)))
+  }
+
+  if log.record() != record { fail JournalError.damaged_journal }
+  for entry in 0..log.entries {
+    if log.target(entry) >= area.device_size { fail JournalError.damaged_journal }
+  }
+
+  log
 }
 
 pub fn set_records(contents: Block) {

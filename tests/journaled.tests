@@ -1,10 +1,12 @@
 // A formatted disk with a journal, for tests to cut the power to.
 
-import ../device { Device }
+import random { Rng }
+
+import ../device { Device, DiskError, block_size }
 import ../filesystem { FileSystem }
 import ../journal
 import ../plain_disk { PlainDisk }
-import ../simulated_disk { SimulatedDisk }
+import ../simulated_disk { Fate, SimulatedDisk }
 import ./full_check { check_whole_volume }
 
 pub const disk_size = 1100
@@ -49,4 +51,31 @@ pub fn reopened_files(edit disk: SimulatedDisk) -> Text {
     files = volume.list("/")
     files.map(file => "{file.name}={volume.read(file.name, 0, 99).utf8_lossy()}").join(" ")
   }
+}
+
+pub fn random_fate(edit rng: Rng) -> Fate {
+  match rng.below(7) {
+    0 | 1 => :kept
+    2 | 3 => :lost
+    4 => :torn(rng.below(32))  // What matters in a record or a superblock is at its start.
+    5 => :torn(rng.below(block_size))
+    else => :garbled
+  }
+}
+
+// Cuts the power. Round 0 keeps every unflushed write, round 1 loses them all, and later rounds
+// choose at random.
+pub fn cut(edit disk: SimulatedDisk, round: Int) {
+  var rng = random.stream(round, disk.steps())
+  disk.restart(_ => match round {
+    0 => :kept
+    1 => :lost
+    else => random_fate(edit rng)
+  })
+}
+
+// Commits, and returns whether that was confirmed.
+pub fn is_confirmed(edit volume: FileSystem) -> Bool {
+  volume.commit() catch DiskError.commit_failed { return false }
+  true
 }

@@ -1,0 +1,214 @@
+// The power is cut at every write and flush of a commit, a recovery, a format and a preparation.
+
+import ../device { Device }
+import ../filesystem
+import ../journal
+import ../journal_error { JournalError }
+import ../layout { LayoutError }
+import ../plain_disk { PlainDisk }
+import ../simulated_disk { Fault, SimulatedDisk }
+import ./journaled { cut, disk_with, inode_count, is_confirmed, reopened_files, room }
+import ./workload { Operation, perform }
+
+// A disk after some work that was stopped, and how many of the work's commits were confirmed.
+pub data Stopped { disk: SimulatedDisk, confirmed: Int }
+
+// Runs the work once with the fault at each of its steps, and then once with none.
+fn stop_everywhere<E>(
+  start: SimulatedDisk,
+  fault: Fault,
+  work: fn(edit SimulatedDisk) -> Int fails E,
+) -> List<Stopped> {
+  var runs = List<Stopped>()
+  loop {
+    var disk = copy start
+    disk.fail_step(runs.size, fault)
+    confirmed = work(edit disk)
+    is_past_the_end = disk.steps() - start.steps() <= runs.size
+    runs.push(Stopped { disk, confirmed })
+    if is_past_the_end { return runs }
+  }
+}
+
+// Opening a disk takes steps too, so a fault may strike there first.
+pub fn commit_each(edit disk: SimulatedDisk, transactions: [List<Operation>]) -> Int {
+  with PlainDisk = edit disk {
+    opened = journal.open() catch JournalError(_) { return 0 }
+    with Device = take opened {
+      var volume = filesystem.mount()
+      for confirmed, operations in transactions {
+        for operation in operations { expect perform(edit volume, operation) is none }
+        if not is_confirmed(edit volume) { return confirmed }
+      }
+    }
+  }
+
+  transactions.size
+}
+
+fn new_file(path: Str, contents: Str) -> List<Operation> {
+  [:create_file(path), :write(path, 0, contents.bytes)]
+}
+
+// Removes /old, and gives its block to /new.
+pub fn replacing() -> List<Operation> { [Operation.remove("/old")] + new_file("/new", "new") }
+
+pub fn stop_replacing(fault: Fault) -> List<Stopped> {
+  stop_everywhere(disk_with("/old", "old"), fault, (edit disk) => commit_each(edit disk, [
+    replacing(),
+  ]))
+}
+
+test "the new file does take the old one's block" with PlainDisk = disk_with("/old", "old") {
+  with Device = journal.open() {
+    var volume = filesystem.mount()
+    block = volume.stat("/old").1.pointers[0]
+    for operation in replacing() { _ = perform(edit volume, operation) }
+    expect volume.stat("/new").1.pointers[0] == block
+  }
+}
+
+pub fn expect_old_or_new(files: Str, confirmed: Int) {
+  expect files == "new=new" or (files == "old=old" and confirmed == 0)
+}
+
+test "a file that takes another's block is never seen under the old name" {
+  var outcomes = Set<(Text, Int)>()
+  for run in stop_replacing(:power_cut) {
+    for round in 0..20 {
+      var disk = copy run.disk
+      cut(edit disk, round)
+      files = reopened_files(edit disk)
+      expect_old_or_new(files, run.confirmed)
+      outcomes.add((files, run.confirmed))
+    }
+  }
+
+  expect outcomes.size == 3
+}
+
+test "a block that's rewritten, freed and used again never goes back to older bytes" {
+  states = ["a=one", "a=two", "", "b=three"]
+  transactions: List<List<Operation>> = [
+    [:write("/a", 0, "two".bytes)],
+    [:remove("/a")],
+    new_file("/b", "three"),
+  ]
+  runs = stop_everywhere(
+    disk_with("/a", "one"),
+    :power_cut,
+    (edit disk) => commit_each(edit disk, transactions),
+  )
+
+  expect runs.last()?.confirmed == 3
+  for run in runs {
+    for round in 0..10 {
+      var disk = copy run.disk
+      cut(edit disk, round)
+      expect states[run.confirmed..].first_items(2).has(reopened_files(edit disk))
+    }
+  }
+}
+
+// Returns 1 if the opening finished.
+fn try_to_open(edit disk: SimulatedDisk) -> Int {
+  with PlainDisk = edit disk { _ = journal.open() } catch JournalError(problem) {
+    expect problem is :disk_write_failed(_) | :disk_flush_failed
+    return 0
+  }
+
+  1
+}
+
+test "a recovery may be cut too, after a power cut or a stop with the power on" {
+  set_time_limit(120s)
+  fault = each(Fault.all)
+  round = each(0..5)
+  for run in stop_replacing(fault) {
+    var start = copy run.disk
+    if fault == :power_cut { cut(edit start, round) }
+    for recovery in stop_everywhere(start, :power_cut, try_to_open) {
+      var disk = copy recovery.disk
+      cut(edit disk, round + Int(fault == :power_cut))
+      files = reopened_files(edit disk)
+      expect_old_or_new(files, run.confirmed)
+
+      // Once an opening has finished, nothing changes what the later ones show.
+      if recovery.confirmed == 1 { expect files == reopened_files(edit start) }
+      cut(edit disk, 1)
+      expect reopened_files(edit disk) == files
+    }
+  }
+}
+
+test "a format that's cut leaves the old volume, the new one or none" {
+  runs = stop_everywhere(disk_with("/old", "old"), :power_cut, (edit disk) => {
+    with PlainDisk = edit disk, Device = journal.open() { filesystem.format(inode_count) } catch _ {
+      return 0
+    }
+
+    1
+  })
+
+  var outcomes = Set<Text>()
+  for run in runs {
+    for round in 0..6 {
+      var disk = copy run.disk
+      cut(edit disk, round)
+      files = mounted_files(edit disk)
+      expect files == "" or run.confirmed == 0
+      outcomes.add(files)
+    }
+  }
+
+  expect outcomes.keys().sorted() == ["", "no volume", "old=old"]
+}
+
+fn mounted_files(edit disk: SimulatedDisk) -> Text {
+  with PlainDisk = edit disk, Device = journal.open() {
+    _ = filesystem.mount() catch LayoutError.not_a_volume { return "no volume" }
+  }
+
+  reopened_files(edit disk)
+}
+
+test "preparing a disk again forgets the commit that was cut" {
+  for run in stop_replacing(:power_cut) {
+    for round in 0..6 {
+      var disk = copy run.disk
+      cut(edit disk, round)
+      with PlainDisk = edit disk {
+        journal.prepare(room)
+        with Device = journal.open() {
+          expect filesystem.mount() fails problem
+            and "{problem}" == "the device doesn't hold a volume"
+        }
+      }
+    }
+  }
+}
+
+test "a preparation that's cut leaves the disk as it was, with no journal, or with no volume" {
+  var outcomes = Set<Text>()
+  for run in stop_replacing(:power_cut) {
+    var start = copy run.disk
+    cut(edit start, 0)
+    preparations = stop_everywhere(start, :power_cut, (edit disk) => {
+      with PlainDisk = edit disk { journal.prepare(room) } catch _ { return 0 }
+      1
+    })
+
+    before = reopened_files(edit start)
+    for preparation in preparations {
+      for round in 0..4 {
+        var disk = copy preparation.disk
+        cut(edit disk, round)
+        files = mounted_files(edit disk) catch JournalError.no_journal { "no journal" }
+        expect files == "no volume" or preparation.confirmed == 0
+        outcomes.add(if files == before { "as it was" } else { files })
+      }
+    }
+  }
+
+  expect outcomes.keys().sorted() == ["as it was", "no journal", "no volume"]
+}
