@@ -33,17 +33,42 @@ pub fn open() -> Journal fails JournalError uses PlainDisk {
   room = decode_label(plain_disk.read(label_block)) else fail JournalError.no_journal
   area = Area.fit(room, disk_size) else fail JournalError.damaged_journal
   recover(area)
-  Journal { area }
+  Journal { area, state: State {} }
 }
 
 // Provide it inside the `with` of the disk that it was opened on.
-pub unique type Journal { area: Area }
+pub unique type Journal { area: Area, pub state: State }
 
+// Tasks can only share a provider that changes if it never waits. So a journal comes in two parts:
+// the state, which changes, and the store, which waits for the disk.
 pub Journal is Device {
+  with Status = edit @state
+  with Device = Store { area: @area }
+}
+
+// Once a commit has stopped partway, only recovery can say what the device holds.
+port Status {
+  is_halted() readonly -> Bool
+  halt()
+}
+
+pub locked type State { is_halted: Bool = false }
+
+State is Status {
+  fn is_halted(self) -> Bool { @is_halted }
+  fn halt(edit self) { @is_halted = true }
+}
+
+// Halts the journal however the commit is stopped, even by a panic in the disk's code.
+unique type Unfinished {} cleanup Status.halt()
+
+type Store { area: Area }
+
+Store is Device {
   fn block_count(self) -> u32 { @area.device_size }
 
-  fn read(self, number: BlockNumber) -> Device.read uses plain_disk.PlainDisk {
-    if number >= @area.device_size { return :failed }
+  fn read(self, number: BlockNumber) -> Device.read {
+    if Status.is_halted() or number >= @area.device_size { return :failed }
     match PlainDisk.read(@area.device_start + number) {
       :ok(contents) => :ok(contents)
       :failed | :malformed => :failed
@@ -51,11 +76,15 @@ pub Journal is Device {
     }
   }
 
-  fn commit(self, transaction: Transaction) -> Device.commit uses plain_disk.PlainDisk {
+  fn commit(self, transaction: Transaction) -> Device.commit {
+    if Status.is_halted() { return :failed }
     if transaction.blocks.any((number, _) => number >= @area.device_size) { return :failed }
     if transaction.blocks.is_empty() { return :done }
     if transaction.blocks.size > @area.room { return :no_room(transaction.blocks.size, @area.room) }
+
+    unfinished = Unfinished {}
     write_commit(@area, transaction) catch _ { return :failed }
+    unfinished.cancel_cleanup()
     :done
   }
 }
