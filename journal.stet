@@ -4,6 +4,7 @@ pub module
 
 import ./device { BlockNumber, Device, Transaction, zero_block }
 import ./journal/area { Area, decode_label, encode_label, label_block, least_room }
+import ./journal/placement { place }
 import ./journal/stages { recover, set_records, write_commit }
 import ./journal_error { JournalError }
 import ./plain_disk { PlainDisk }
@@ -80,10 +81,11 @@ Store is Device {
     if Status.is_halted() { return :failed }
     if transaction.blocks.any((number, _) => number >= @area.device_size) { return :failed }
     if transaction.blocks.is_empty() { return :done }
-    if transaction.blocks.size > @area.room { return :no_room(transaction.blocks.size, @area.room) }
+    placement = place(@area, transaction) catch _ { return :failed }
+    if placement.logged.size > @area.room { return :no_room(placement.logged.size, @area.room) }
 
     unfinished = Unfinished {}
-    write_commit(@area, transaction) catch _ { return :failed }
+    write_commit(@area, transaction, placement) catch _ { return :failed }
     unfinished.cancel_cleanup()
     :done
   }

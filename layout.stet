@@ -85,16 +85,13 @@ pub fn Layout.new(block_count: u32, inode_count: u32) -> Layout fails LayoutErro
 
 // Reads the layout from the device's superblock.
 pub fn Layout.load() -> Layout fails LayoutError | DiskError uses Device.read, Device.block_count {
-  block = read_block(0)
-  layout = Layout.new(block.load_le32(8), block.load_le32(12)) catch _ {
-    fail LayoutError.not_a_volume
-  }
+  Layout.decode(read_block(0), Device.block_count()) else fail LayoutError.not_a_volume
+}
 
-  if not layout.has_superblock(block) or layout.block_count > Device.block_count() {
-    fail LayoutError.not_a_volume
-  }
-
-  layout
+// Returns none unless the block is the superblock of a volume that fits a device of this size.
+internal fn Layout.decode(block: Block, device_size: u32) -> Layout? {
+  layout = Layout.new(block.load_le32(8), block.load_le32(12)) catch _ { return none }
+  if layout.has_superblock(block) and layout.block_count <= device_size { layout } else { none }
 }
 
 pub fn Layout.superblock(self, commits: CommitCount = 0) -> Block {

@@ -1,6 +1,6 @@
 // The order of a commit's writes. It has four stages, and each ends with a flush:
 //
-//   1. The log is written.
+//   1. The blocks that were free are written in place, and the others to the log.
 //   2. The records are written. Once either is on the disk, the commit has happened.
 //   3. The log is copied to the device.
 //   4. The records are cleared, so that no old record can describe the next commit's log.
@@ -9,13 +9,14 @@ import ../device { Block, Transaction, zero_block }
 import ../journal_error { JournalError }
 import ../plain_disk
 import ./area { Area, Log, Record, log_blocks, log_start, record_blocks }
+import ./placement { Placement }
 
-pub fn write_commit(area: Area, transaction: Transaction) {
-  // The superblock goes last. A mount that reads the new count of commits has to find the rest of
-  // that commit too, or it could build on old blocks and never be called out of date.
-  var numbers = transaction.blocks.keys()
-  numbers.sort_by(number => (number == 0, number))
-  log = Log.of(numbers, transaction)
+pub fn write_commit(area: Area, transaction: Transaction, placement: Placement) {
+  for number in placement.free {
+    plain_disk.write(area.device_start + number, transaction.blocks[number])
+  }
+
+  log = Log.of(placement.logged, transaction)
   for index in 0..log_blocks(log.entries) {
     plain_disk.write(u32(log_start + index), log.block(index))
   }
