@@ -1,0 +1,84 @@
+import system { FakeDisk }
+
+import ./device { Device, DiskError }
+import ./filesystem
+import ./journal
+import ./journal_error { JournalError }
+import ./tests/full_check { check_whole_volume }
+import ./tests/journaled { add_file, disk_size, inode_count, journal_size, room }
+import ./tests/power_cuts { expect_old_or_new, replacing }
+import ./tests/workload { perform }
+
+with Fs, Disk, FileInfo, FileControl = FakeDisk.new()
+
+fn image_of_zeros(bytes: Size = disk_size * block_size) -> ImageFile {
+  io.save("disk.img", List.filled(bytes, u8(0)))
+  reopened()
+}
+
+fn reopened() -> ImageFile { ImageFile.new(io.open_to_write("disk.img", create: false)) }
+
+fn save_image_with(path: Str, contents: Str) {
+  with PlainDisk = image_of_zeros() {
+    journal.prepare(room)
+    with Device = journal.open() {
+      filesystem.format(inode_count)
+      var volume = filesystem.mount()
+      add_file(edit volume, path, contents)
+      volume.commit()
+    }
+  }
+}
+
+fn stored_files() -> Text {
+  with PlainDisk = reopened(), Device = journal.open() {
+    check_whole_volume(disk_size - journal_size, inode_count)
+    volume = filesystem.mount()
+    volume.list("/")
+      .map(file => "{file.name}={volume.read(file.name, 0, 99).utf8_lossy()}")
+      .join(" ")
+  }
+}
+
+test "a commit to an image is still there after a power cut" {
+  save_image_with("/todo", "buy milk")
+  Disk.restart(each(0..9))
+  expect stored_files() == "todo=buy milk"
+}
+
+test "an image of zeros has no journal, and a bad room leaves it all zeros"
+    with PlainDisk = image_of_zeros() {
+  expect journal.open() fails problem and "{problem}" == "the disk has no journal"
+  expect journal.prepare(15) fails JournalError.room_too_small
+  expect journal.prepare(1100) fails JournalError.room_too_large
+  expect io.read("disk.img") == List.filled(disk_size * block_size, u8(0))
+}
+
+test "the disk is the file's whole blocks, and never grows"
+    with PlainDisk = image_of_zeros(3 * block_size - 1) {
+  expect PlainDisk.block_count() == 2
+  expect PlainDisk.read(2) == :failed and PlainDisk.write(2, zero_block) == :failed
+  expect io.read("disk.img").size == 3 * block_size - 1
+}
+
+test "a block that has been cut off the file can't be read" with PlainDisk = image_of_zeros() {
+  io.open_to_write("disk.img").resize(block_size + 1)
+  expect PlainDisk.read(0) == :ok(zero_block) and PlainDisk.read(1) == :failed
+}
+
+// On a real file, the writes of a sync that failed still read back, but no later sync saves them.
+test "what an opening shows after a failed sync is still there after a power cut" {
+  save_image_with("/old", "old")
+  with PlainDisk = reopened(), Device = journal.open() {
+    var volume = filesystem.mount()
+    for operation in replacing() { _ = perform(edit volume, operation) }
+    Disk.syncs_before_failure = each(0..4)
+    expect volume.commit() fails DiskError.commit_failed
+  }
+
+  Disk.syncs_before_failure = none
+  files = stored_files()
+  expect_old_or_new(files, 0)
+  Disk.restart(each(0..9))
+  expect stored_files() == files
+}
