@@ -111,3 +111,43 @@ test "a volume whose tables are far larger than the room formats, over any other
     }
   }
 }
+
+// As README.md gives it.
+fn remove_large_file(edit volume: FileSystem, path: Str) {
+  var size = volume.stat(path).1.size, piece = size
+  while size > 0 {
+    volume.resize(path, size - piece)
+    volume.commit() catch DiskError.no_room(_, _) {
+      piece /= 2
+      continue
+    }
+
+    size -= piece
+    piece = min(2 * piece, size)
+  }
+
+  volume.remove(path)
+  volume.commit()
+}
+
+test "a scattered file that's too large to remove at once can be shrunk first"
+    with PlainDisk = SimulatedDisk.new(70_000) {
+  journal.prepare(room)
+  with Device = journal.open() {
+    filesystem.format(inode_count)
+    var volume = filesystem.mount()
+    volume.create_file("/big")
+    stride = each(block_size, 100_000_001)
+    for piece in 0..60 {
+      volume.draft.next_block = piece * 8321 % 69_000
+      volume.write("/big", piece * stride, "x")
+      volume.commit()
+    }
+
+    volume.remove("/big")
+    expect volume.commit() fails DiskError.no_room(_, 16)
+    remove_large_file(edit volume, "/big")
+    expect volume.list("/").is_empty()
+    check_whole_volume(70_000 - journal_size, inode_count)
+  }
+}
