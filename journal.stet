@@ -5,7 +5,7 @@ pub module
 import ./device { BlockNumber, Device, Transaction, zero_block }
 import ./journal/area { Area, decode_label, encode_label, label_block, least_room }
 import ./journal/placement { place }
-import ./journal/stages { recover, set_records, write_commit }
+import ./journal/stages { nothing_has_failed, recover, set_records, write_commit }
 import ./journal_error { JournalError }
 import ./plain_disk { PlainDisk }
 
@@ -13,6 +13,9 @@ import ./plain_disk { PlainDisk }
 // commit may overwrite.
 pub fn prepare(room: Int) fails JournalError
     uses PlainDisk.block_count, PlainDisk.write, PlainDisk.flush {
+  claim (fails JournalError.room_too_small) == (room < 16)
+  claim if fails JournalError.room_too_small | JournalError.room_too_large { leaves_disk_alone() }
+
   if room < least_room { fail JournalError.room_too_small }
   blocks = u32.of(room) else fail JournalError.room_too_large
   area = Area.fit(blocks, PlainDisk.block_count()) else fail JournalError.room_too_large
@@ -29,12 +32,18 @@ pub fn prepare(room: Int) fails JournalError
 // Finishes or forgets a commit that was cut short, and returns the device that's made of the blocks
 // that the journal doesn't take. A disk may be open only once at a time.
 pub fn open() -> Journal fails JournalError uses PlainDisk {
+  claim if fails JournalError.no_journal | JournalError.damaged_journal { leaves_disk_alone() }
+
   disk_size = PlainDisk.block_count()
   if disk_size == 0 { fail JournalError.no_journal }
   room = decode_label(plain_disk.read(label_block)) else fail JournalError.no_journal
   area = Area.fit(room, disk_size) else fail JournalError.damaged_journal
   recover(area)
   Journal { area, state: State {} }
+}
+
+spec fn leaves_disk_alone() -> Bool {
+  PlainDisk.write never called and PlainDisk.flush never called
 }
 
 // Provide it inside the `with` of the disk that it was opened on.
@@ -78,6 +87,21 @@ Store is Device {
   }
 
   fn commit(self, transaction: Transaction) -> Device.commit {
+    claim if result is :no_room(_, _) or transaction.blocks.is_empty() { leaves_disk_alone() }
+    claim if result is :no_room(needed, room) {
+      room == @area.room and room < needed <= transaction.blocks.size
+    }
+
+    claim PlainDisk.flush.calls.size <= 4
+
+    // It's confirmed only if it went through every stage, and any failure on the way halts it.
+    claim if result == :done and not transaction.blocks.is_empty() {
+      PlainDisk.flush.calls.size == 4 and nothing_has_failed()
+    }
+
+    claim nothing_has_failed() or (result == :failed and Status.halt called)
+    claim if Status.is_halted returned true { result == :failed and leaves_disk_alone() }
+
     if Status.is_halted() { return :failed }
     if transaction.blocks.any((number, _) => number >= @area.device_size) { return :failed }
     if transaction.blocks.is_empty() { return :done }

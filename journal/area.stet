@@ -25,6 +25,7 @@ pub type Area {
   pub readonly device_start: BlockNumber,
   pub readonly device_size: u32,
 }
+  claim @device_start == log_start + log_blocks(@room)
 
 // Returns none if the journal would leave no block for the device.
 pub fn Area.fit(room: u32, disk_size: u32) -> Area? {
@@ -66,6 +67,11 @@ fn sealed(magic: Str, count: u32, checksum: u64) -> Block {
 pub data Log { entries: u32, bytes: List<u8> }
 
 pub fn Log.of(numbers: [BlockNumber], transaction: Transaction) -> Log {
+  claim result.entries == numbers.size
+  claim every entry, number in numbers {
+    result.target(entry) == number and transaction.blocks.get(number) == result.contents(entry)
+  }
+
   entries = u32(numbers.size)
   var bytes = List.filled(log_blocks(entries) * block_size, u8(0))
   for entry, number in numbers {

@@ -7,11 +7,34 @@
 
 import ../device { Block, Transaction, zero_block }
 import ../journal_error { JournalError }
-import ../plain_disk
+import ../plain_disk { PlainDisk }
 import ./area { Area, Log, Record, log_blocks, log_start, record_blocks }
 import ./placement { Placement }
 
+pub spec fn nothing_has_failed() -> Bool {
+  (every PlainDisk.write(_, _) returned answer { answer == :done })
+    and every PlainDisk.flush() returned answer { answer == :done }
+}
+
 pub fn write_commit(area: Area, transaction: Transaction, placement: Placement) {
+  proved require placement.logged.size <= area.room
+  claim succeeds == nothing_has_failed()
+  claim PlainDisk.flush.calls.size <= 4 and (fails or PlainDisk.flush.calls.size == 4)
+
+  // Each write waits until the stages before its own are safely on the disk.
+  claim before PlainDisk.write(number, contents) {
+    block = Int(number) - area.device_start
+    nothing_has_failed() and match PlainDisk.flush.calls.size {
+      0 => log_start <= number < area.device_start or placement.free.any(free => free == block)
+      1 => number == 1 or number == 2
+      2 => placement.logged.any(
+        logged => logged == block and transaction.blocks.get(logged) == contents
+      )
+      3 => (number == 1 or number == 2) and contents == zero_block
+      else => false
+    }
+  }
+
   for number in placement.free {
     plain_disk.write(area.device_start + number, transaction.blocks[number])
   }
