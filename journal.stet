@@ -88,8 +88,15 @@ Store is Device {
 
   fn commit(self, transaction: Transaction) -> Device.commit {
     claim if result is :no_room(_, _) or transaction.blocks.is_empty() { leaves_disk_alone() }
+    claim (result is :no_room(_, _))
+      == (last place returned placed and placed.logged.size > @area.room)
     claim if result is :no_room(needed, room) {
-      room == @area.room and room < needed <= transaction.blocks.size
+      room == @area.room and last place returned placed and needed == placed.logged.size
+    }
+
+    claim before write_commit(area, written, chosen) {
+      last place(_, asked) returned placed
+        and identical((area, written, asked, chosen), (@area, transaction, transaction, placed))
     }
 
     claim PlainDisk.flush.calls.size <= 4

@@ -55,6 +55,21 @@ pub fn write_commit(area: Area, transaction: Transaction, placement: Placement) 
 // If the last program stopped with the power on, what's read here may never have been flushed. So
 // whatever the later stages rely on is written and flushed again, even where it reads as it should.
 pub fn recover(area: Area) {
+  // The device only gets the entries of a log that matched its record, once a record is flushed.
+  claim before PlainDisk.write(number, contents) {
+    number == 1
+      or number == 2
+      or (nothing_has_failed()
+        and PlainDisk.flush.calls.size == 1
+        and last read_log returned log
+        and any entry in 0..log.entries {
+          number == area.device_start + log.target(entry) and contents == log.contents(entry)
+        })
+  }
+
+  claim PlainDisk.read.calls.size <= 2 + log_blocks(area.room)
+  claim PlainDisk.write.calls.size <= 3 + area.room
+
   for at, number in record_blocks {
     record = Record.decode(plain_disk.read(number)) else continue
     log = read_log(area, record)
@@ -71,6 +86,8 @@ pub fn recover(area: Area) {
 
 // The log was flushed before its record was written, so if they disagree, no power cut did that.
 fn read_log(area: Area, record: Record) -> Log {
+  claim if succeeds { result.record() == record }
+
   if record.entries > area.room { fail JournalError.damaged_journal }
   var log = Log { entries: record.entries, bytes: [] }
   for index in 0..log_blocks(log.entries) {
