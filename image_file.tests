@@ -67,7 +67,7 @@ test "a block that has been cut off the file can't be read" with PlainDisk = ima
 }
 
 // On a real file, the writes of a sync that failed still read back, but no later sync saves them.
-test "what an opening shows after a failed sync is still there after a power cut" {
+fn fail_a_commits_sync() {
   save_image_with("/old", "old")
   with PlainDisk = reopened(), Device = journal.open() {
     var volume = filesystem.mount()
@@ -77,8 +77,36 @@ test "what an opening shows after a failed sync is still there after a power cut
   }
 
   Disk.syncs_before_failure = none
+}
+
+test "what an opening shows after a failed sync is still there after a power cut" {
+  fail_a_commits_sync()
   files = stored_files()
   expect_old_or_new(files, 0)
   Disk.restart(each(0..9))
   expect stored_files() == files
+}
+
+// Fails the write that has this many others before it, and has the earlier ones reach the disk.
+type Stopping { writes_before: Int }
+
+Stopping is PlainDisk {
+  forward block_count, read, flush
+
+  fn write(edit self, number: BlockNumber, contents: Block) -> PlainDisk.write {
+    @writes_before -= 1
+    if @writes_before >= 0 { return PlainDisk.write(number, contents) }
+    _ = PlainDisk.flush()
+    :failed
+  }
+}
+
+test "a recovery after a failed sync may be cut" {
+  fail_a_commits_sync()
+  with PlainDisk = reopened(), PlainDisk = Stopping { writes_before: each(0..10) } {
+    _ = journal.open() catch JournalError.disk_write_failed(_) {}
+  }
+
+  Disk.restart(0)
+  expect_old_or_new(stored_files(), 0)
 }

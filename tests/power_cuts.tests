@@ -19,15 +19,17 @@ fn stop_everywhere<E>(
   fault: Fault,
   work: fn(edit SimulatedDisk) -> Int fails E,
 ) -> List<Stopped> {
-  var runs = List<Stopped>()
-  loop {
+  var finished = copy start, runs = List<Stopped>()
+  all_confirmed = work(edit finished)
+  for steps_before in 0..finished.steps() - start.steps() {
     var disk = copy start
-    disk.fail_step(runs.size, fault)
+    disk.fail_step(steps_before, fault)
     confirmed = work(edit disk)
-    is_past_the_end = disk.steps() - start.steps() <= runs.size
     runs.push(Stopped { disk, confirmed })
-    if is_past_the_end { return runs }
   }
+
+  runs.push(Stopped { disk: finished, confirmed: all_confirmed })
+  runs
 }
 
 // Opening a disk takes steps too, so a fault may strike there first.
@@ -137,6 +139,42 @@ test "a recovery may be cut too, after a power cut or a stop with the power on" 
       if recovery.confirmed == 1 { expect files == reopened_files(edit start) }
       cut(edit disk, 1)
       expect reopened_files(edit disk) == files
+    }
+  }
+}
+
+test "a recovery may be cut again and again, though each cut garbles what it was writing" {
+  steps_before = each(0..14)
+  for run in stop_replacing(:power_cut) {
+    var disk = copy run.disk
+    cut(edit disk, 2)
+    for _ in 0..4 {
+      disk.fail_step(steps_before, :power_cut)
+      _ = try_to_open(edit disk)
+      disk.restart(_ => :garbled)
+    }
+
+    expect_old_or_new(reopened_files(edit disk), run.confirmed)
+  }
+}
+
+test "a commit may be cut when the last program stopped with the power on" {
+  set_time_limit(120s)
+  round = each(0..8)
+  for run in stop_replacing(:failure) {
+    var opened = copy run.disk
+    before = reopened_files(edit opened)
+    nexts = stop_everywhere(run.disk, :power_cut, (edit disk) => commit_each(edit disk, [
+      [:create_file("/z")],
+    ]))
+    for next in nexts {
+      var disk = copy next.disk
+      cut(edit disk, round)
+      files = reopened_files(edit disk)
+      if files != "{before} z=" {
+        expect next.confirmed == 0
+        expect_old_or_new(files, run.confirmed)
+      }
     }
   }
 }
