@@ -33,7 +33,13 @@
 - On a journal, a commit that's refused, out of date, too large or empty makes no write and no flush.
   Any other flushes at most four times.
 - After a write or a flush fails, every read and commit fails until the disk is opened again. A read
-  that fails only fails its own call.
+  that fails only fails its own call. If that's the journal's read of the superblock or the bitmap, the
+  commit fails as unconfirmed, though it wrote nothing. A write or a flush that's canceled has failed.
+- Preparing a disk clears its journal and its volume's superblock, and doesn't erase the other blocks.
+  The count of commits begins again, so don't keep a mount from before it. If it's cut, the disk is as
+  it was, has no journal, or is prepared.
+- Opening a prepared disk always writes and flushes, even if there's nothing to recover.
+- An image's disk is the whole blocks that the file had when it was wrapped, up to 2^32 - 1 of them.
 - Blocks are 1 KiB. A volume has fewer than 2^32 blocks and inodes, a file holds a little over
   16 GiB and has up to 65,535 names, and a name is 1 to 255 bytes of UTF-8.
 - Every path starts at the root, and extra slashes are ignored. `.` and `..` are refused.
