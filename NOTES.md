@@ -1,9 +1,7 @@
 # Notes
 
 ## Open questions about the spec
-- How should a directory that's too large for the journal's room be removed? A file can be shrunk over
-  several commits, but a directory keeps its blocks until it's removed, and then frees them all at
-  once. So one whose blocks are spread widely enough stays, even when it's empty.
+None.
 
 ## Rules that must always hold
 1. A block that gains a pointer was allocated in the same transaction, or was handed over by exactly
@@ -22,6 +20,8 @@
 9. A commit that's too large for the room changes nothing on disk, not even in the journal.
 10. Recovery never copies a damaged block of the journal to the volume, and its work depends on the
     room, never on the volume's size.
+11. When a wiping mount's commit has succeeded, every block that it left newly free holds only zeros.
+12. A mount that doesn't ask for wiping wipes nothing, and pays nothing for it.
 
 ## Other rules
 - The package's own file system is the "supplied" one of SPEC.md.
@@ -31,10 +31,17 @@
 - Each block that a commit stores takes room, unless it's in the data area and was free before that
   commit. Being refused or out of date comes before being too large, and a check doesn't look at room.
 - On a journal, a commit that's refused, out of date, too large or empty makes no write and no flush.
-  Any other flushes at most four times.
+  Any other flushes at most four times, apart from its wiping.
 - After a write or a flush fails, every read and commit fails until the disk is opened again. A read
   that fails only fails its own call. If that's the journal's read of the superblock or the bitmap, the
   commit fails as unconfirmed, though it wrote nothing. A write or a flush that's canceled has failed.
+- A wiping mount's commit zeroes each block that it leaves free, if that was in use before it or it
+  wrote it. It leaves other free blocks alone. So such a mount can't store bytes in a free block.
+- Wiping takes no room, and a commit with nothing to wipe writes and flushes as on an ordinary mount.
+  A commit is refused, out of date or too large just as it would be there, and then wipes nothing.
+- If wiping can't be finished, for any reason, the commit fails as unconfirmed, though its operations
+  are stored. No later commit or recovery finishes it. Another commit that lands first is such a reason.
+- A commit counts once, however much it wipes. A mount that begins during the wiping isn't out of date.
 - Preparing a disk clears its journal and its volume's superblock, and doesn't erase the other blocks.
   The count of commits begins again, so don't keep a mount from before it. If it's cut, the disk is as
   it was, has no journal, or is prepared.
@@ -44,7 +51,8 @@
   16 GiB and has up to 65,535 names, and a name is 1 to 255 bytes of UTF-8.
 - Every path starts at the root, and extra slashes are ignored. `.` and `..` are refused.
 - A directory turns a name away if all 12 of its buckets are full, which can take as few as 36 long names
-  whose hashes collide with it. A directory keeps its blocks until it's removed.
+  whose hashes collide with it. A directory keeps its blocks until it's removed. It's never shrunk, so
+  the answer to one that's too large to remove is README's advice on choosing the room.
 - A directory's depth has no limit, and a moved directory's ancestors count as related blocks. A few
   thousand reads to explain a bad transaction are acceptable.
 - `rename` replaces a file with a file, and never replaces a directory. If both paths are names of
