@@ -5,8 +5,10 @@
 
 pub module
 
+part guard/wiping
+
 import ./changes { Changes }
-import ./device { BlockNumber, Device, DiskError, Transaction, store }
+import ./device { BlockNumber, Device, DiskError, Transaction, store, zero_block }
 import ./guard/block_rules { check_blocks }
 import ./guard/decode { decode }
 import ./guard/link_rules { check_links }
@@ -180,6 +182,16 @@ pub fn Guard.commit(edit self, take transaction: Transaction, since: CommitCount
 
   claim succeeds == (Device.commit returned :done)
 
+  _ = @approve(transaction, since)
+  if counted(transaction, since) is some(count) {
+    transaction.write(0, @layout.superblock(count +% 1))
+  }
+
+  store(transaction)
+}
+
+// Returns what a transaction changes, or fails if it may not be stored.
+fn Guard.approve(self, transaction: Transaction, since: CommitCount?) -> Changes {
   // A commit that lands during the check spoils its verdict, whatever that is.
   began = counted(transaction, since)
   report = @check(transaction, since) catch DiskError.damaged(block) {
@@ -189,8 +201,7 @@ pub fn Guard.commit(edit self, take transaction: Transaction, since: CommitCount
 
   confirm_count(began)
   if not report.violations.is_empty() { fail Refused { violations: report.violations } }
-  if began is some(count) { transaction.write(0, @layout.superblock(count +% 1)) }
-  store(transaction)
+  report.changes
 }
 
 spec fn has_just_read_count(count: CommitCount) -> Bool {

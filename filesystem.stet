@@ -22,6 +22,7 @@ pub unique type FileSystem {
   // The pending transaction, and raw edits to it.
   pub draft: Draft,
   guard: Guard,
+  wipes: Bool,
 }
 
 // How many blocks `format` clears in one transaction, so that its memory stays small. It clears
@@ -63,21 +64,29 @@ pub fn format(inode_count: u32) fails LayoutError | FileError | DiskError uses D
   store(draft.pending)
 }
 
-pub fn mount() -> FileSystem fails LayoutError | DiskError uses Device.read, Device.block_count {
+// With `wipes`, each commit also zeroes the blocks that it frees.
+pub fn mount(wipes: Bool = false) -> FileSystem fails LayoutError | DiskError
+    uses Device.read, Device.block_count {
   guard = Guard.open()
-  FileSystem { draft: Draft.new(guard.layout), guard }
+  FileSystem { draft: Draft.new(guard.layout), guard, wipes }
 }
 
 // Passes the pending transaction to the guard. Whatever happens, a new one begins, so after a
 // refusal the file system carries on from what's on the disk.
 pub fn FileSystem.commit(edit self) fails Refused | DiskError uses Device.read, Device.commit {
-  claim never uses Device.commit except [Guard.commit]
+  claim never uses Device.commit except [Guard.commit, Guard.commit_and_wipe]
+  claim if not @wipes { Guard.commit_and_wipe never called }
   claim @draft.pending.blocks.is_empty()
 
   // Blocks that were put straight into `pending` have no `since`, but their commit still counts.
-  since = @draft.since
+  began = @draft.since
   transaction = @draft.take_pending()
-  @guard.commit(transaction, since else read_commit_count())
+  since = began else read_commit_count()
+  if @wipes {
+    @guard.commit_and_wipe(transaction, since)
+  } else {
+    @guard.commit(transaction, since)
+  }
 }
 
 // Asks the guard about the pending transaction, without committing it.

@@ -1,0 +1,88 @@
+// What a mount that wipes leaves on a device.
+
+import ../device { Device, MemoryDisk, block_size, read_block, zero_block }
+import ../filesystem { FileSystem }
+import ./full_check { check_whole_volume }
+import ./journaled { add_file }
+import ./sample
+
+with Device = MemoryDisk.new(1000)
+
+fn fresh_volume(wipes: Bool = true) -> FileSystem {
+  filesystem.format(100)
+  filesystem.mount(wipes)
+}
+
+fn volume_with_secret(wipes: Bool = true) -> FileSystem {
+  var volume = fresh_volume(wipes)
+  add_file(edit volume, "/secret", "hunter2")
+  volume.commit()
+  expect read_block(19).starts_with("hunter2")
+  volume
+}
+
+fn is_wiped(block: Int) -> Bool { read_block(u32(block)) == zero_block }
+
+test "a removed file's block is wiped" {
+  var volume = volume_with_secret()
+  volume.remove("/secret")
+  volume.commit()
+  expect is_wiped(19)
+  check_whole_volume(1000, 100)
+}
+
+test "what an ordinary mount removed stays, even after a wiping mount's commit" {
+  filesystem.format(100)
+  var ordinary = filesystem.mount(), wiping = filesystem.mount(wipes: true)
+  add_file(edit ordinary, "/secret", "hunter2")
+  ordinary.commit()
+  ordinary.remove("/secret")
+  ordinary.commit()
+  expect read_block(19).starts_with("hunter2")
+
+  wiping.create_file("/other")
+  wiping.commit()
+  expect read_block(19).starts_with("hunter2")
+}
+
+test "shrinking a file wipes the blocks that it loses, the indirect one too" {
+  var volume = fresh_volume()
+  add_file(edit volume, "/f", "a".repeat(12 * block_size))
+  volume.commit()
+  expect volume.stat("/f").1.pointers[9] == 28
+  for block in 19..=31 { expect not is_wiped(block) }
+
+  volume.resize("/f", 1500)
+  volume.commit()
+  for block in 21..=31 { expect is_wiped(block) }
+  expect volume.read("/f", 0, 9999) == "a".repeat(1500).bytes
+  expect read_block(20)[..].count(byte => byte != 0) == 1500 - block_size
+}
+
+test "a file that a rename replaces is wiped" {
+  var volume = fresh_volume()
+  add_file(edit volume, "/a", "one")
+  add_file(edit volume, "/b", "two")
+  volume.commit()
+  expect read_block(20).starts_with("two")
+
+  volume.rename("/a", "/b")
+  volume.commit()
+  expect is_wiped(20) and volume.read("/b", 0, 99) == "one".bytes
+}
+
+test "a block that a raw edit frees is wiped" {
+  var volume = volume_with_secret()
+  sample.set_pointer(edit volume, 2, 0, 0)
+  volume.draft.free_block(19)
+  volume.commit()
+  expect is_wiped(19)
+}
+
+test "a block that's freed and used again in one commit keeps its new bytes" {
+  var volume = volume_with_secret()
+  volume.remove("/secret")
+  add_file(edit volume, "/new", "new")
+  volume.commit()
+  expect volume.stat("/new").1.pointers[0] == 19 and volume.read("/new", 0, 99) == "new".bytes
+}
