@@ -86,3 +86,63 @@ test "a block that's freed and used again in one commit keeps its new bytes" {
   volume.commit()
   expect volume.stat("/new").1.pointers[0] == 19 and volume.read("/new", 0, 99) == "new".bytes
 }
+
+fn is_on_device(text: Str) -> Bool { Device.blocks.any((_, contents) => contents.contains(text)) }
+
+test "a file that's written and removed in one transaction leaves nothing" {
+  wipes = each(true, false)
+  var volume = fresh_volume(wipes)
+  add_file(edit volume, "/tmp", "scratch")
+  volume.remove("/tmp")
+  volume.commit()
+  expect is_on_device("scratch") == not wipes
+}
+
+test "a removed directory's blocks are wiped, and so are its names" {
+  var volume = fresh_volume()
+  volume.make_directory("/hidden")
+  paths = List.filled_by(60, number => "/hidden/{"name".repeat(60)}{number}")
+  for path in paths { volume.create_file(path) }
+  volume.commit()
+  expect volume.stat("/hidden").1.pointers[9] != 0
+
+  for path in paths { volume.remove(path) }
+  if each(true, false) { volume.commit() }
+  volume.remove("/hidden")
+  volume.commit()
+  expect not is_on_device("hidden") and not is_on_device("name")
+  for block in 18..1000 { expect is_wiped(block) }
+}
+
+test "a raw write to a free block becomes zeros, and the free block beside it is left alone" {
+  var ordinary = fresh_volume(wipes: false), wiping = filesystem.mount(wipes: true)
+  ordinary.draft.patch(998, 0, "earlier")
+  ordinary.draft.patch(999, 0, "earlier")
+  ordinary.commit()
+
+  wiping.draft.patch(999, 7, "stray")
+  wiping.commit()
+  expect is_wiped(999) and read_block(998).starts_with("earlier")
+}
+
+test "a refusal gives an ordinary mount's reasons, though it frees a block that it wrote" {
+  reasons = [false, true].map(wipes => {
+    _ = sample.sample_volume()
+    var volume = filesystem.mount(wipes)
+    volume.write("/a", 10 * block_size, "eleventh")
+    volume.draft.free_block(volume.stat("/a").1.pointers[9])
+    sample.refusal(edit volume)
+  })
+
+  expect reasons[0].size == 1 and reasons[0] == reasons[1]
+}
+
+test "a write to a file isn't wiped because its block's bit was damaged" {
+  var volume = volume_with_secret()
+  volume.draft.set_bit(:block_bitmap, 19, false)
+  expect Device.commit(volume.draft.take_pending()) == :done
+
+  volume.write("/secret", 6, "3")
+  volume.commit()
+  expect volume.read("/secret", 0, 99) == "hunter3".bytes
+}

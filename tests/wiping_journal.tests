@@ -62,3 +62,12 @@ test "a commit that fills the room still wipes, and one block more changes nothi
   volume.commit()
   expect blocks_of('a') == 9
 }
+
+test "a block that's overwritten and then freed in one commit stays out of the log"
+    with Device = journal.open() {
+  var volume = volume_with_big()
+  volume.write("/big", 0, "scratch")
+  volume.remove("/big")
+  volume.commit()
+  expect not image().any(block => block.contains("scratch") or block.contains("aaaa"))
+}
