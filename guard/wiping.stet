@@ -6,7 +6,8 @@
 
 part of commitguard
 
-// How many blocks are zeroed in one transaction, so that its memory stays small.
+// How many blocks are zeroed in one transaction, so that its memory stays small. It's fewer if the
+// device has no room for that many.
 const wipe_batch = 4096
 
 // Does what `commit` does, and zeroes each free block that the transaction freed or wrote.
@@ -46,7 +47,20 @@ fn Guard.blocks_to_wipe(self, transaction: Transaction, since: CommitCount) -> L
 }
 
 fn wipe(blocks: [BlockNumber]) {
-  for batch in blocks.chunks(wipe_batch) {
-    store(Transaction { blocks: Map.of(batch, block => (block, zero_block)) })
+  var done = 0, batch_size = wipe_batch
+  while done < blocks.size {
+    decreases blocks.size - done + batch_size
+
+    batch = blocks[done..].first_items(batch_size)
+    zeros = Transaction { blocks: Map.of(batch, block => (block, zero_block)) }
+    store(zeros) catch DiskError.no_room(needed, room) {
+      if batch.size == 1 { fail DiskError.no_room(needed, room) }
+
+      // A device may take room for more than the blocks, so `room` needn't be a size that fits.
+      batch_size = batch.size / 2
+      continue
+    }
+
+    done += batch.size
   }
 }

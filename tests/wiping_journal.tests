@@ -4,7 +4,8 @@ import ../device { Block, Device, DiskError, block_size }
 import ../filesystem { FileSystem }
 import ../journal
 import ../plain_disk { PlainDisk }
-import ./journaled { add_file, disk_size, formatted_disk }
+import ../simulated_disk { Fault }
+import ./journaled { add_file, cut, disk_size, formatted_disk, is_confirmed, reopened_files }
 
 with PlainDisk = formatted_disk()
 
@@ -70,4 +71,30 @@ test "a block that's overwritten and then freed in one commit stays out of the l
   volume.remove("/big")
   volume.commit()
   expect not image().any(block => block.contains("scratch") or block.contains("aaaa"))
+}
+
+test "wherever a wiping commit is stopped, the file is whole or gone, and wiped if it's confirmed" {
+  start = journaled.disk_with("/f", "a".repeat(3 * block_size))
+  fault = each(Fault.all)
+  for steps_before in 0..100 {
+    var stopped = copy start
+    is_done = with PlainDisk = edit stopped, Device = journal.open() {
+      var volume = filesystem.mount(wipes: true)
+      volume.remove("/f")
+      PlainDisk.fail_step(steps_before, fault)
+      is_confirmed(edit volume)
+    }
+
+    // The removal takes 21 steps, and the wiping takes 11.
+    expect is_done == (steps_before == 32)
+    for round in 0..4 {
+      var disk = copy stopped
+      cut(edit disk, round)
+      is_gone = reopened_files(edit disk).is_empty()
+      left = with PlainDisk = edit disk { blocks_of('a') }
+      expect if is_done { is_gone and left == 0 } else { is_gone or left == 3 }
+    }
+
+    if is_done { break }
+  }
 }
