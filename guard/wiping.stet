@@ -26,7 +26,7 @@ internal fn Guard.commit_and_wipe(edit self, take transaction: Transaction, sinc
   @commit(transaction, since)
 
   // The operations are stored by now, and any other failure would say that they aren't.
-  wipe(freed) catch _ { fail DiskError.commit_failed }
+  wipe(freed, since +% 1) catch _ { fail DiskError.commit_failed }
 }
 
 // Checks the transaction before any of it is zeroed, which would change a refusal's reasons.
@@ -46,13 +46,16 @@ fn Guard.blocks_to_wipe(self, transaction: Transaction, since: CommitCount) -> L
   blocks.keys()
 }
 
-fn wipe(blocks: [BlockNumber]) {
+// The blocks are only known to be free while the count of commits is still `count`. Wiping doesn't
+// add to the count, so it puts no mount out of date.
+fn wipe(blocks: [BlockNumber], count: CommitCount) {
   var done = 0, batch_size = wipe_batch
   while done < blocks.size {
     decreases blocks.size - done + batch_size
 
     batch = blocks[done..].first_items(batch_size)
     zeros = Transaction { blocks: Map.of(batch, block => (block, zero_block)) }
+    confirm_count(count)
     store(zeros) catch DiskError.no_room(needed, room) {
       if batch.size == 1 { fail DiskError.no_room(needed, room) }
 

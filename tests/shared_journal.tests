@@ -12,9 +12,9 @@ import ./journaled { disk_with }
 with PlainDisk = disk_with("/log", "............")
 
 // Lets other tasks run before each write and flush.
-type Slow {}
+pub data Slow {}
 
-Slow is PlainDisk {
+pub Slow is PlainDisk {
   forward block_count, read
 
   fn write(self, number: BlockNumber, contents: Block) -> PlainDisk.write {

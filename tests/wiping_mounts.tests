@@ -1,0 +1,100 @@
+// A mount that wipes, beside others that use the blocks that it frees.
+
+import semaphore
+import tasks
+
+import ../device { BlockNumber, Device, DiskError, MemoryDisk, block_size, read_block, zero_block }
+import ../filesystem
+import ../journal
+import ../layout { read_commit_count }
+import ../plain_disk { PlainDisk }
+import ./journaled { add_file, disk_with }
+import ./shared_journal { Slow }
+
+// Has another mount save a file just ahead of the read that has this many others before it.
+type Overtaking { reads_before: Int }
+
+Overtaking is Device {
+  forward block_count, commit
+
+  fn read(edit self, number: BlockNumber) -> Device.read {
+    @reads_before -= 1
+    if @reads_before == -1 {
+      save_rival() catch problem { panic("{problem}") }
+    }
+
+    Device.read(number)
+  }
+}
+
+fn save_rival() {
+  var rival = filesystem.mount()
+  add_file(edit rival, "/rival", "rival")
+  rival.commit()
+}
+
+test "a wiping commit that's overtaken at any read never wipes the other's file" {
+  var outcomes = Set<(Text, Text)>()
+  for reads_before in 0..40 {
+    with Device = MemoryDisk.new(1000) {
+      filesystem.format(100)
+      var volume = filesystem.mount(wipes: true)
+      add_file(edit volume, "/old", "old")
+      volume.commit()
+      volume.remove("/old")
+      with Device = Overtaking { reads_before } { volume.commit() } catch DiskError(problem) {
+        expect volume.read("/rival", 0, 9) == "rival".bytes
+        outcomes.add(("{problem}", volume.list("/").map(entry => entry.name).join(" ")))
+        continue
+      }
+
+      expect volume.list("/").is_empty() and read_block(19) == zero_block
+    }
+  }
+
+  expect outcomes.keys() == [
+    ("the volume has changed since these operations began", "old rival"),
+    ("the device didn't confirm the commit", "rival"),
+  ]
+}
+
+shared port Committing = semaphore.Semaphore
+
+test "tasks that lock around their commits keep their last files, and wipe the others"
+    with PlainDisk = disk_with("/log", ""), Committing = semaphore.Semaphore.new(1) {
+  delay = 500us + 3ms * each(0..20)
+  with PlainDisk = Slow {}, Device = journal.open() {
+    start = read_commit_count()
+    _ = tasks.map_index(3, task => {
+      var volume = filesystem.mount(wipes: true), round = 0
+      while round < 4 {
+        _ = tasks.sleep(delay * task)
+        add_file(edit volume, "/new{task}", "{round}".repeat(2 * block_size))
+        volume.rename("/new{task}", "/file{task}")
+        semaphore.with_permit(Committing, () => volume.commit()) catch DiskError.out_of_date {
+          continue
+        }
+
+        round += 1
+      }
+    })
+
+    expect read_commit_count() == start + 12
+  }
+
+  PlainDisk.restart(_ => :lost)
+  with Device = journal.open() {
+    volume = filesystem.mount()
+    for task in 0..3 {
+      expect volume.read("/file{task}", 0, 9999) == "3".repeat(2 * block_size).bytes
+    }
+
+    // Only those three files and the root's bucket are left in the data area.
+    var kept = 0
+    for block in volume.draft.layout.data_start..Device.block_count() {
+      kept += Int(read_block(block) != zero_block)
+    }
+
+    expect kept == 7
+  }
+}
