@@ -74,3 +74,32 @@ stet check writer.stet 2>&1 | grep package-not-granted
 echo '  may use files' >> package.stet
 stet run writer.stet
 test "$(stet run reader.stet)" = "buy milk"
+
+# Messages that an ordinary mount removes can still be found in an image. With wiping, none can.
+cat > messages.stet <<END
+$imports
+fn main() {
+  file = io.open_to_write("messages.img")
+  file.resize(4000 * 1024)
+  with PlainDisk = ImageFile.new(file) {
+    journal.prepare(1024)
+    with Device = journal.open() {
+      filesystem.format(1100)
+      var volume = filesystem.mount(wipes: not Env.args().is_empty())
+      for number in 0..1000 {
+        volume.create_file("/{number}")
+        volume.write("/{number}", 0, "message {number}\n")
+      }
+
+      volume.commit()
+      for number in 0..1000 { volume.remove("/{number}") }
+      volume.commit()
+    }
+  }
+}
+END
+
+stet run messages.stet
+test "$(grep -ac message messages.img)" = 1000
+stet run messages.stet -- wipe
+test "$(grep -ac message messages.img)" = 0
