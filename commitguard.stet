@@ -96,6 +96,17 @@ pub fn Guard.check(self, transaction: Transaction, since: CommitCount? = none) -
     }
   }
 
+  // No block's bit changes without being listed.
+  claim every model: Model {
+    if succeeds and result.violations.is_empty() and model.describes(@layout, transaction) {
+      every block: BlockNumber {
+        if model.changes_entry(:block_bitmap, block) {
+          result.changes.block_bits.any(change => change.number == block)
+        }
+      }
+    }
+  }
+
   // Each inode that's changed or named ends up with a record and a bit that agree with its names.
   claim every model: Model {
     if succeeds and result.violations.is_empty() and model.describes(@layout, transaction) {

@@ -64,7 +64,7 @@ pub fn format(inode_count: u32) fails LayoutError | FileError | DiskError uses D
   store(draft.pending)
 }
 
-// With `wipes`, each commit also zeroes the blocks that it frees.
+// With `wipes`, each commit also zeroes the blocks that it frees, and the free ones that it writes.
 pub fn mount(wipes: Bool = false) -> FileSystem fails LayoutError | DiskError
     uses Device.read, Device.block_count {
   guard = Guard.open()
@@ -76,6 +76,7 @@ pub fn mount(wipes: Bool = false) -> FileSystem fails LayoutError | DiskError
 pub fn FileSystem.commit(edit self) fails Refused | DiskError uses Device.read, Device.commit {
   claim never uses Device.commit except [Guard.commit, Guard.commit_and_wipe]
   claim if not @wipes { Guard.commit_and_wipe never called }
+  claim if @wipes and succeeds { Guard.commit_and_wipe returned _ }
   claim @draft.pending.blocks.is_empty()
 
   // Blocks that were put straight into `pending` have no `since`, but their commit still counts.
