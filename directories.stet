@@ -7,7 +7,7 @@
 pub module
 
 import ./device { Block, block_size, zero_block }
-import ./inodes { Kind }
+import ./inodes { Kind, max_file_blocks }
 import ./layout { InodeNumber }
 
 pub const max_name_size = 255
@@ -36,6 +36,8 @@ pub fn is_valid_name(name: Str) -> Bool {
 
 // The blocks of a directory that may hold this name.
 pub fn buckets_for(name: Str) -> [Int; bucket_rows] {
+  claim result.all(index => 0 <= index < max_file_blocks)
+
   hash = hash_name(name)
   var buckets = [0; bucket_rows]
   for row in 0..bucket_rows {
@@ -60,6 +62,7 @@ pub fn StoredEntry.entry(self) -> Entry { Entry { name: @name, inode: @inode, ki
 
 pub fn decode_bucket(bucket: [u8]) -> List<StoredEntry> fails MalformedBucket {
   require bucket.size == block_size
+  claim if succeeds { result.all(entry => entry.start <= entry.end <= block_size) }
 
   var entries = List<StoredEntry>(), at = 0
   while at <= block_size - header_size and bucket.load_le32(at) != 0 {

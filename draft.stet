@@ -22,9 +22,12 @@ pub type Draft {
   // What `pending` held for each block that has been written since the last `checkpoint`.
   undo: Map<BlockNumber, Block?> = Map(),
   // Where the next searches of the bitmaps begin. They wrap around, so these are only hints.
-  internal next_block: Int = 0,
-  internal next_inode: Int = 0,
+  internal next_block: Bound = 0,
+  internal next_inode: Bound = 0,
 }
+
+// Where a search of a bitmap may begin or end.
+internal type Bound = Int where 0 <= it <= 1 << 32
 
 pub fn Draft.new(layout: Layout) -> Draft { Draft { layout } }
 
@@ -152,7 +155,7 @@ pub fn Draft.free_inode(edit self, number: InodeNumber) fails DiskError uses Dev
 }
 
 // Finds a clear bit in `first..end`, beginning at the hint, and sets it.
-fn Draft.take_clear(edit self, bitmap: Table, first: Int, end: Int, hint: Int) -> u32? {
+fn Draft.take_clear(edit self, bitmap: Table, first: Bound, end: Bound, hint: Bound) -> u32? {
   middle = max(first, hint)
   @editing((edit draft) => {
     found = draft.first_clear(bitmap, middle, end) else draft.first_clear(bitmap, first, middle)
@@ -161,8 +164,8 @@ fn Draft.take_clear(edit self, bitmap: Table, first: Int, end: Int, hint: Int) -
   })
 }
 
-fn Draft.first_clear(self, bitmap: Table, from: Int, end: Int) -> u32? {
-  var number = from
+fn Draft.first_clear(self, bitmap: Table, from: Bound, end: Bound) -> u32? {
+  var number: Int = from
   while number < end {
     decreases end - number
 

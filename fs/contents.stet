@@ -4,7 +4,8 @@ import ../device { BlockNumber, DiskError, block_size, zero_block }
 import ../draft { Draft }
 import ../file_error { FileError }
 import ../inodes {
-  Inode, Owner, inode_pointers, inode_slot, max_file_size, no_block, pointers_per_block,
+  Inode, Owner, inode_pointers, inode_slot, max_file_blocks, max_file_size, no_block,
+  pointers_per_block,
 }
 import ../layout { InodeNumber }
 
@@ -73,6 +74,10 @@ fn collect(
   edit found: List<(Owner, BlockNumber)>,
 ) {
   decreases owner.level
+  proved require owner.end() <= max_file_blocks
+  claim if (old found).all(held => held.0.index < max_file_blocks) {
+    found.all(held => held.0.index < max_file_blocks)
+  }
 
   block = follow(draft, pointer) else return
   found.push((owner, block))
@@ -94,6 +99,7 @@ pub fn free_from(edit draft: Draft, number: InodeNumber, edit inode: Inode, inde
 // Returns what the pointer should become.
 fn prune(edit draft: Draft, owner: Owner, pointer: BlockNumber, index: Int) -> BlockNumber {
   decreases owner.level
+  proved require owner.end() <= max_file_blocks
 
   if owner.end() <= index { return pointer }
   block = follow(draft, pointer) else return no_block

@@ -2,7 +2,8 @@
 
 import ../device { BlockNumber, DiskError }
 import ../directories {
-  Entry, buckets_for, count_named, decode_bucket, is_valid_name, with_entry, without_entry,
+  Entry, buckets_for, count_named, decode_bucket, is_valid_name, max_name_size, with_entry,
+  without_entry,
 }
 import ../draft { Draft }
 import ../file_error { FileError }
@@ -41,6 +42,8 @@ pub fn file_at(draft: Draft, path: Str) -> InodeNumber {
 
 // Returns the directory that a path's last name belongs in, and that name.
 pub fn locate(draft: Draft, path: Str) -> (InodeNumber, Text) {
+  claim if succeeds { result.1.size <= max_name_size }
+
   names = split_path(path)
   name = names.last() else fail FileError.invalid_path
   (directory_at(draft, names[..names.size - 1]), name)
