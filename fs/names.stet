@@ -102,6 +102,8 @@ pub fn remove(edit draft: Draft, directory: InodeNumber, name: Str) -> Entry {
   (block, entry) = search(draft, directory, name) else fail FileError.not_found
   bucket = draft.block(block)
   shorter = without_entry(bucket, name) catch _ { fail DiskError.damaged(block) }
-  draft.set_block(block, shorter else panic("the name was just found in this bucket"))
+
+  // Another mount's commit may have taken the name since the search.
+  draft.set_block(block, shorter else fail FileError.not_found)
   entry
 }
