@@ -73,10 +73,10 @@ test "a first edit that's overtaken at any read is out of date, or else sees the
   expect volume.read("/a", 0, 5) == (if is_stored { "AABBt" } else { "AArst" }).bytes
 }
 
-shared type SharedDisk { blocks: Map<BlockNumber, Block> = Map() }
+pub shared type SharedDisk { pub size: u32, pub blocks: Map<BlockNumber, Block> = Map() }
 
-SharedDisk is Device {
-  fn block_count(self) -> u32 { sample.block_count }
+pub SharedDisk is Device {
+  fn block_count(self) -> u32 { @size }
   fn read(self, number: BlockNumber) -> Device.read { :ok(@blocks.get(number) else zero_block) }
 
   fn commit(edit self, transaction: Transaction) -> Device.commit {
@@ -118,7 +118,7 @@ fn mark(edit volume: FileSystem, offset: Size) {
 }
 
 test "tasks that each have a mount lose none of their writes" (delays: [u8; 3])
-    with Device = SharedDisk {}, Committing = semaphore.Semaphore.new(1) {
+    with Device = SharedDisk { size: block_count }, Committing = semaphore.Semaphore.new(1) {
   var volume = sample_volume()
   volume.create_file("/log")
   volume.write("/log", 0, ".".repeat(12))

@@ -1,0 +1,90 @@
+// A device that stores a commit's blocks one by one, so that an operation can see part of it.
+
+import semaphore
+import sim
+import tasks
+
+import ../device { Device, DiskError, Transaction }
+import ../filesystem { FileSystem }
+import ./full_check { check_whole_volume }
+import ./journaled { add_file }
+import ./overlapping_commits { SharedDisk }
+
+with Device = SharedDisk { size: 1000 }, Committing = semaphore.Semaphore.new(1)
+
+// Stores the superblock first, and so the count of commits.
+type Ascending {}
+
+Ascending is Device {
+  forward block_count, read
+
+  fn commit(self, transaction: Transaction) -> Device.commit {
+    for number in transaction.blocks.keys().sorted() {
+      _ = tasks.sleep(10ms)
+      store_one(transaction, number)
+    }
+
+    :done
+  }
+}
+
+fn store_one(transaction: Transaction, number: u32) {
+  var single = Transaction {}
+  single.write(number, transaction.blocks[number])
+  _ = Device.commit(single)
+}
+
+shared port Committing = semaphore.Semaphore
+
+// Returns whether the commit succeeded. It may only fail as out of date.
+fn commit_in_turn(edit volume: FileSystem) -> Bool {
+  semaphore.with_permit(Committing, () => volume.commit()) catch DiskError.out_of_date {
+    return false
+  }
+
+  true
+}
+
+fn volume_with_dots() -> FileSystem {
+  filesystem.format(100)
+  var volume = filesystem.mount()
+  add_file(edit volume, "/f", "....")
+  volume.commit()
+  volume
+}
+
+test "a write that begins during another's commit doesn't undo it" {
+  sim.set_max_delay(0ms)
+  volume = volume_with_dots()
+  delay = 1ms * each(5..=75)
+  stored = with Device = Ascending {} {
+    tasks.map_index(2, task => {
+      var own = filesystem.mount()
+      _ = tasks.sleep(delay * task)
+      own.write("/f", 2 * task, ["AA", "BB"][task])
+      commit_in_turn(edit own)
+    })
+  }
+
+  expect stored[0] and (stored[1] or delay < 75ms)
+  expect volume.read("/f", 0, 9) == (if stored[1] { "AABB" } else { "AA.." }).bytes
+}
+
+test "a file that's created during another's commit doesn't take its place, and isn't refused" {
+  sim.set_max_delay(0ms)
+  volume = volume_with_dots()
+  delay = 1ms * each(5..=75)
+  stored = with Device = Ascending {} {
+    tasks.map_index(2, task => {
+      var own = filesystem.mount()
+      _ = tasks.sleep(delay * task)
+      own.create_file("/n{task}")
+      commit_in_turn(edit own)
+    })
+  }
+
+  expect stored[0] and (stored[1] or delay < 75ms)
+  expect volume.list("/").map(entry => entry.name).join(" ")
+    == if stored[1] { "f n0 n1" } else { "f n0" }
+  check_whole_volume(1000, 100)
+}
