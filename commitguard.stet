@@ -17,6 +17,7 @@ import ./guard/shape_rules { check_shape }
 import ./guard/versions { Versions }
 import ./inodes { no_block }
 import ./layout { CommitCount, InodeNumber, Layout, LayoutError, commit_count, read_commit_count }
+import ./reads { Reads }
 import ./violation { Violation }
 
 // A verdict only holds until the disk next changes, so every write to a device has to go through
@@ -45,10 +46,14 @@ pub fn Guard.open() -> Guard fails LayoutError | DiskError uses Device.read, Dev
   Guard { layout: Layout.load() }
 }
 
-// Says what a transaction would change and what's wrong with it, without storing it. `since` is
-// as for `commit`.
-pub fn Guard.check(self, transaction: Transaction, since: CommitCount? = none) -> Report
-    fails DiskError uses Device.read {
+// Says what a transaction would change and what's wrong with it, without storing it. `since` and
+// `reads` are as for `commit`.
+pub fn Guard.check(
+  self,
+  transaction: Transaction,
+  since: CommitCount? = none,
+  reads: Reads? = none,
+) -> Report fails DiskError uses Device.read {
   // A verdict is about the volume that's on the device, and not one that used to be, and is only
   // given on a transaction that isn't out of date.
   claim every model: Model {
@@ -56,6 +61,15 @@ pub fn Guard.check(self, transaction: Transaction, since: CommitCount? = none) -
       superblock = model.block(:before, 0)
       @layout.has_superblock(superblock)
         and (since is none or transaction.blocks.is_empty() or since == commit_count(superblock))
+    }
+  }
+
+  // Each block that the transaction was made from is still as every read of it found it.
+  claim every model: Model {
+    if succeeds and model.describes(@layout, transaction) and not transaction.blocks.is_empty() {
+      if reads is some(earlier) {
+        every number, contents in earlier.blocks { contents == model.block(:before, number) }
+      }
     }
   }
 
@@ -131,6 +145,10 @@ pub fn Guard.check(self, transaction: Transaction, since: CommitCount? = none) -
     fail DiskError.out_of_date
   }
 
+  if reads is some(earlier) and not transaction.blocks.is_empty() {
+    confirm_reads(edit versions, earlier)
+  }
+
   decoded = decode(edit versions)
   var report = Report { changes: decoded.changes, violations: decoded.violations }
 
@@ -149,13 +167,17 @@ pub fn Guard.check(self, transaction: Transaction, since: CommitCount? = none) -
 //
 // `since` is what `read_commit_count` gave before anything was read to make the transaction. If the
 // count has moved on, the commit fails with `out_of_date`, and otherwise it adds one to it. A
-// commit with no `since` does neither.
-pub fn Guard.commit(edit self, take transaction: Transaction, since: CommitCount? = none)
-    fails Refused | DiskError uses Device.read, Device.commit {
+// commit with no `since` does neither. It's also out of date if a block in `reads` has changed.
+pub fn Guard.commit(
+  edit self,
+  take transaction: Transaction,
+  since: CommitCount? = none,
+  reads: Reads? = none,
+) fails Refused | DiskError uses Device.read, Device.commit {
   // The device gets nothing unless the transaction was checked, and nothing was wrong with it.
   claim before Device.commit(_) {
-    last Guard.check(_, checked, _) returned verdict
-      and identical(checked, transaction)
+    last Guard.check(_, checked, _, confirmed) returned verdict
+      and identical((checked, confirmed), (transaction, reads))
       and verdict.violations.is_empty()
   }
 
@@ -193,7 +215,7 @@ pub fn Guard.commit(edit self, take transaction: Transaction, since: CommitCount
 
   claim succeeds == (Device.commit returned :done)
 
-  _ = @approve(transaction, since)
+  _ = @approve(transaction, since, reads)
   if counted(transaction, since) is some(count) {
     transaction.write(0, @layout.superblock(count +% 1))
   }
@@ -202,10 +224,10 @@ pub fn Guard.commit(edit self, take transaction: Transaction, since: CommitCount
 }
 
 // Returns what a transaction changes, or fails if it may not be stored.
-fn Guard.approve(self, transaction: Transaction, since: CommitCount?) -> Changes {
+fn Guard.approve(self, transaction: Transaction, since: CommitCount?, reads: Reads?) -> Changes {
   // A commit that lands during the check spoils its verdict, whatever that is.
   began = counted(transaction, since)
-  report = @check(transaction, since) catch DiskError.damaged(block) {
+  report = @check(transaction, since, reads) catch DiskError.damaged(block) {
     confirm_count(began)
     fail DiskError.damaged(block)
   }
@@ -224,6 +246,19 @@ spec fn has_just_read_count(count: CommitCount) -> Bool {
 
 fn confirm_count(began: CommitCount?) {
   if began is some(count) and read_commit_count() != count { fail DiskError.out_of_date }
+}
+
+fn confirm_reads(edit versions: Versions, reads: Reads) {
+  claim every model: Model {
+    if succeeds and (old versions).shows(model) {
+      versions.shows(model)
+        and every number, contents in reads.blocks { contents == model.block(:before, number) }
+    }
+  }
+
+  for number, contents in reads.blocks {
+    if contents != versions.block(:before, number) { fail DiskError.out_of_date }
+  }
 }
 
 // An empty transaction is never out of date, and puts no other out of date.

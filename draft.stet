@@ -12,12 +12,15 @@ import ./device {
 import ./file_error { FileError }
 import ./inodes { Inode, Owner, encode_owner }
 import ./layout { CommitCount, InodeNumber, Layout, Table, inode_size, read_commit_count, root }
+import ./reads { Reads }
 
 pub type Draft {
   pub readonly layout: Layout,
   pub pending: Transaction = Transaction {},
   // The volume's count of commits, from just before the first edit in `pending` read anything.
   pub readonly since: CommitCount? = none,
+  // What the edits have read from the disk since then. It's none while it's lent to an operation.
+  internal reads: Reads? = none,
   is_editing: Bool = false,
   // What `pending` held for each block that has been written since the last `checkpoint`.
   undo: Map<BlockNumber, Block?> = Map(),
@@ -38,6 +41,7 @@ internal fn Draft.editing<T: Owned, E>(edit self, change: fn(edit Draft) -> T fa
   if has_begun or @is_editing { return change(edit self) }
 
   @since = read_commit_count()
+  @reads = Reads.new()
   @is_editing = true
   outcome = change(edit self) catch problem {
     @is_editing = false
@@ -46,6 +50,25 @@ internal fn Draft.editing<T: Owned, E>(edit self, change: fn(edit Draft) -> T fa
 
   @is_editing = false
   outcome
+}
+
+// Runs an operation of the file system, and undoes it if it fails. Half of one would be refused,
+// and would take the rest of the transaction with it.
+//
+// The operation has to provide `reads` as its device, since `block` can't keep what it reads.
+internal fn Draft.attempt<E>(edit self, operation: fn(edit Draft, edit Reads) fails E)
+    fails DiskError | E {
+  @checkpoint()
+  @editing((edit draft) => {
+    var reads = draft.reads.take() else Reads.new()
+    operation(edit draft, edit reads) catch problem {
+      draft.reads = reads
+      draft.roll_back()
+      fail problem
+    }
+
+    draft.reads = reads
+  })
 }
 
 // Marks the state that `roll_back` returns to.
@@ -65,11 +88,19 @@ pub fn Draft.roll_back(edit self) {
 pub fn Draft.take_pending(edit self) -> Transaction {
   @checkpoint()
   @since = none
+  @reads = none
   replace(edit @pending, Transaction {})
 }
 
 pub fn Draft.block(self, number: BlockNumber) -> Block fails DiskError uses Device.read {
   @pending.blocks.get(number) else read_block(number)
+}
+
+// The same, for an edit that depends on the block.
+fn Draft.consult(edit self, number: BlockNumber) -> Block {
+  if @pending.blocks.get(number) is some(written) { return written }
+  edit reads = @reads else return read_block(number)
+  with Device = edit reads { read_block(number) }
 }
 
 pub fn Draft.set_block(edit self, number: BlockNumber, contents: Block) fails DiskError
@@ -86,7 +117,7 @@ pub fn Draft.patch(edit self, number: BlockNumber, at: Size, bytes: [u8]) fails 
   require at + bytes.size <= block_size
 
   @editing((edit draft) => {
-    var contents = draft.block(number)
+    var contents = draft.consult(number)
     contents[at..at + bytes.size].copy_from(bytes)
     draft.set_block(number, contents)
   })
@@ -117,7 +148,7 @@ pub fn Draft.set_bit(edit self, bitmap: Table, number: u32, is_set: Bool) fails 
 
   spot = @layout.spot(bitmap, number)
   @editing((edit draft) => {
-    byte = draft.block(spot.block)[spot.at]
+    byte = draft.consult(spot.block)[spot.at]
     draft.patch(spot.block, spot.at, [if is_set { byte | spot.mask } else { byte & ~spot.mask }])
   })
 }
@@ -164,13 +195,13 @@ fn Draft.take_clear(edit self, bitmap: Table, first: Bound, end: Bound, hint: Bo
   })
 }
 
-fn Draft.first_clear(self, bitmap: Table, from: Bound, end: Bound) -> u32? {
+fn Draft.first_clear(edit self, bitmap: Table, from: Bound, end: Bound) -> u32? {
   var number: Int = from
   while number < end {
     decreases end - number
 
     spot = @layout.spot(bitmap, u32(number))
-    block = @block(spot.block)
+    block = @consult(spot.block)
     for at in spot.at - spot.at % 8..block_size by 8 {
       clear = ~block.load_le64(at) >> (number % 64)
       if clear != 0 {

@@ -81,92 +81,65 @@ pub fn FileSystem.commit(edit self) fails Refused | DiskError uses Device.read, 
 
   // Blocks that were put straight into `pending` have no `since`, but their commit still counts.
   began = @draft.since
+  reads = @draft.reads.take()
   transaction = @draft.take_pending()
   since = began else read_commit_count()
   if @wipes {
-    @guard.commit_and_wipe(transaction, since)
+    @guard.commit_and_wipe(transaction, since, reads)
   } else {
-    @guard.commit(transaction, since)
+    @guard.commit(transaction, since, reads)
   }
 }
 
 // Asks the guard about the pending transaction, without committing it.
 pub fn FileSystem.check(self) -> Report fails DiskError uses Device.read {
-  @guard.check(@draft.pending, @draft.since)
+  @guard.check(@draft.pending, @draft.since, @draft.reads)
 }
 
 // Forgets every operation since the last commit.
 pub fn FileSystem.abort(edit self) { _ = @draft.take_pending() }
 
 pub fn FileSystem.create_file(edit self, path: Str) fails FileError | DiskError uses Device.read {
-  @attempt((edit draft) => create(edit draft, path, :file))
+  @attempt(:create(path, :file))
 }
 
 pub fn FileSystem.make_directory(edit self, path: Str) fails FileError | DiskError
     uses Device.read {
-  @attempt((edit draft) => create(edit draft, path, :directory))
+  @attempt(:create(path, :directory))
 }
 
 // Gives a file another name.
 pub fn FileSystem.link(edit self, path: Str, new_path: Str) fails FileError | DiskError
     uses Device.read {
-  @attempt((edit draft) => {
-    number = names.file_at(draft, path)
-    (directory, name) = vacancy(draft, new_path)
-    var inode = draft.inode(number)
-    inode.links = inode.links.checked_add(1) else fail FileError.too_many_links
-    draft.set_inode(number, inode)
-    names.insert(edit draft, directory, Entry { name, inode: number, kind: :file })
-  })
+  @attempt(:link(path, new_path))
 }
 
 // Removes a file's name, or an empty directory. A file is freed along with its last name.
 pub fn FileSystem.remove(edit self, path: Str) fails FileError | DiskError uses Device.read {
-  @attempt((edit draft) => {
-    (directory, name) = names.locate(draft, path)
-    unlink(edit draft, directory, name)
-  })
+  @attempt(:remove(path))
 }
 
 // Moves a file or a directory. A file may take the place of another file.
 pub fn FileSystem.rename(edit self, path: Str, new_path: Str) fails FileError | DiskError
     uses Device.read {
-  @attempt((edit draft) => {
-    (from, name) = names.locate(draft, path)
-    entry = names.find(draft, from, name) else fail FileError.not_found
-    (to, new_name) = names.locate(draft, new_path)
-    if from == to and name == new_name { return }
-    if names.split_path(new_path).starts_with(names.split_path(path)) { fail FileError.into_itself }
-    if names.find(draft, to, new_name) is some(replaced) {
-      if entry.kind != :file or replaced.kind != :file { fail FileError.exists }
-      unlink(edit draft, to, new_name)
-    }
-
-    _ = names.remove(edit draft, from, name)
-    names.insert(edit draft, to, Entry { ..entry, name: new_name })
-    if entry.kind == :directory {
-      draft.set_inode(entry.inode, Inode { ..draft.inode(entry.inode), parent: to })
-    }
-  })
+  @attempt(:rename(path, new_path))
 }
 
 // Writes bytes into a file. Writing past its end leaves a hole, which takes no blocks.
 pub fn FileSystem.write(edit self, path: Str, offset: Size, bytes: [u8]) fails FileError | DiskError
     uses Device.read {
-  @attempt((edit draft) => contents.write(edit draft, names.file_at(draft, path), offset, bytes))
+  @attempt(:write(path, offset, bytes))
 }
 
 pub fn FileSystem.resize(edit self, path: Str, size: Size) fails FileError | DiskError
     uses Device.read {
-  @attempt((edit draft) => contents.resize(edit draft, names.file_at(draft, path), size))
+  @attempt(:resize(path, size))
 }
 
 // Exchanges two files' contents. Their blocks change hands, and none is copied.
 pub fn FileSystem.exchange(edit self, path: Str, other_path: Str) fails FileError | DiskError
     uses Device.read {
-  @attempt((edit draft) => {
-    contents.exchange(edit draft, names.file_at(draft, path), names.file_at(draft, other_path))
-  })
+  @attempt(:exchange(path, other_path))
 }
 
 // Returns fewer bytes than `count` only if the file ends first.
@@ -195,16 +168,41 @@ pub fn FileSystem.stat(self, path: Str) -> (InodeNumber, Inode) fails FileError 
   (number, @draft.inode(number))
 }
 
-// Half an operation would be refused, and would take the rest of the transaction with it.
-fn FileSystem.attempt<E>(edit self, operation: fn(edit Draft) fails E) fails DiskError | E {
+// These are data, since a closure's reads wouldn't go through the `with` in `attempt`.
+type Operation =
+  | create(Str, Kind)
+  | link(Str, Str)
+  | remove(Str)
+  | rename(Str, Str)
+  | write(Str, Size, [u8])
+  | resize(Str, Size)
+  | exchange(Str, Str)
+
+fn FileSystem.attempt(edit self, operation: Operation) {
   // The prover lets each read give any bytes, so this holds whatever is committed meanwhile. A
   // file's tree, and so the recursion, is at most four levels deep.
   claim never panics except ["deep recursion"]
 
-  @draft.checkpoint()
-  @draft.editing(operation) catch problem {
-    @draft.roll_back()
-    fail problem
+  @draft.attempt((edit draft, edit reads) => {
+    with Device = edit reads { perform(edit draft, operation) }
+  })
+}
+
+fn perform(edit draft: Draft, operation: Operation) {
+  match operation {
+    :create(path, kind) => create(edit draft, path, kind)
+    :link(path, new_path) => add_name(edit draft, path, new_path)
+    :remove(path) => {
+      (directory, name) = names.locate(draft, path)
+      unlink(edit draft, directory, name)
+    }
+    :rename(path, new_path) => move_name(edit draft, path, new_path)
+    :write(path, offset, bytes) =>
+      contents.write(edit draft, names.file_at(draft, path), offset, bytes)
+    :resize(path, size) => contents.resize(edit draft, names.file_at(draft, path), size)
+    :exchange(path, other_path) => {
+      contents.exchange(edit draft, names.file_at(draft, path), names.file_at(draft, other_path))
+    }
   }
 }
 
@@ -234,5 +232,32 @@ fn unlink(edit draft: Draft, directory: InodeNumber, name: Str) {
   } else {
     contents.free_from(edit draft, entry.inode, edit inode, 0)
     draft.free_inode(entry.inode)
+  }
+}
+
+fn add_name(edit draft: Draft, path: Str, new_path: Str) {
+  number = names.file_at(draft, path)
+  (directory, name) = vacancy(draft, new_path)
+  var inode = draft.inode(number)
+  inode.links = inode.links.checked_add(1) else fail FileError.too_many_links
+  draft.set_inode(number, inode)
+  names.insert(edit draft, directory, Entry { name, inode: number, kind: :file })
+}
+
+fn move_name(edit draft: Draft, path: Str, new_path: Str) {
+  (from, name) = names.locate(draft, path)
+  entry = names.find(draft, from, name) else fail FileError.not_found
+  (to, new_name) = names.locate(draft, new_path)
+  if from == to and name == new_name { return }
+  if names.split_path(new_path).starts_with(names.split_path(path)) { fail FileError.into_itself }
+  if names.find(draft, to, new_name) is some(replaced) {
+    if entry.kind != :file or replaced.kind != :file { fail FileError.exists }
+    unlink(edit draft, to, new_name)
+  }
+
+  _ = names.remove(edit draft, from, name)
+  names.insert(edit draft, to, Entry { ..entry, name: new_name })
+  if entry.kind == :directory {
+    draft.set_inode(entry.inode, Inode { ..draft.inode(entry.inode), parent: to })
   }
 }

@@ -24,19 +24,23 @@ spec fn has_stored_zeros(block: BlockNumber) -> Bool {
 }
 
 // Does what `commit` does, and zeroes each free block that the transaction freed or wrote.
-internal fn Guard.commit_and_wipe(edit self, take transaction: Transaction, since: CommitCount)
-    fails Refused | DiskError uses Device.read, Device.commit {
+internal fn Guard.commit_and_wipe(
+  edit self,
+  take transaction: Transaction,
+  since: CommitCount,
+  reads: Reads?,
+) fails Refused | DiskError uses Device.read, Device.commit {
   claim never uses Device.commit except [Guard.commit, wipe]
 
   // It succeeds only if the device has confirmed zeros for every block that's due.
   claim if succeeds {
-    last Guard.blocks_to_wipe(_, asked, _) returned due
-      and identical(asked, transaction)
+    last Guard.blocks_to_wipe(_, asked, _, confirmed) returned due
+      and identical((asked, confirmed), (transaction, reads))
       and due.all(block => has_stored_zeros(block))
   }
 
   // The guard gets the same blocks, and only those that are due are changed.
-  claim before Guard.commit(_, given, count) {
+  claim before Guard.commit(_, given, count, _) {
     count == since and last Guard.blocks_to_wipe returned due and every block: BlockNumber {
       given.blocks.get(block)
         == if due.has(block) and transaction.blocks.has(block) {
@@ -61,7 +65,7 @@ internal fn Guard.commit_and_wipe(edit self, take transaction: Transaction, sinc
   }
 
   var freed = List<BlockNumber>()
-  blocks = @blocks_to_wipe(transaction, since)
+  blocks = @blocks_to_wipe(transaction, since, reads)
   for done, block in blocks {
     invariant every number in blocks[..done] {
       freed.has(number) or transaction.blocks.get(number) == zero_block
@@ -75,6 +79,7 @@ internal fn Guard.commit_and_wipe(edit self, take transaction: Transaction, sinc
     }
   }
 
+  // The reads have just been confirmed, and needn't be made again.
   @commit(transaction, since)
   prove blocks.all(block => freed.has(block) or has_stored_zeros(block))
 
@@ -84,7 +89,12 @@ internal fn Guard.commit_and_wipe(edit self, take transaction: Transaction, sinc
 
 // Checks the transaction before any of it is zeroed, which would change a refusal's reasons. A
 // block that it both writes and frees is listed twice.
-fn Guard.blocks_to_wipe(self, transaction: Transaction, since: CommitCount) -> List<BlockNumber> {
+fn Guard.blocks_to_wipe(
+  self,
+  transaction: Transaction,
+  since: CommitCount,
+  reads: Reads?,
+) -> List<BlockNumber> {
   claim every model: Model {
     if succeeds and model.describes(@layout, transaction) {
       every block: BlockNumber { result.has(block) == is_due(model, block) }
@@ -99,7 +109,7 @@ fn Guard.blocks_to_wipe(self, transaction: Transaction, since: CommitCount) -> L
     }
   }
 
-  changed = @approve(transaction, since).block_bits.map(bit => bit.number)
+  changed = @approve(transaction, since, reads).block_bits.map(bit => bit.number)
   var versions = Versions.new(@layout, transaction), blocks = List<BlockNumber>()
   candidates = transaction.blocks.keys() + changed
   for done, block in candidates {

@@ -50,8 +50,8 @@ pub fn place(area: Area, transaction: Transaction) -> Placement {
     }
   }
 
-  // The superblock goes last. A mount that reads the new count of commits has to find the rest of
-  // that commit too, or it could build on old blocks and never be called out of date.
+  // The superblock goes last, so whoever reads the new count of commits finds the rest of that
+  // commit too. On a journal, a transaction's `since` is then enough, even without its reads.
   var numbers = transaction.blocks.keys()
   numbers.sort_by(number => (number == 0, number))
 

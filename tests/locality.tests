@@ -1,5 +1,6 @@
 // What a check reads depends on the transaction, and not on how much is on the volume.
 
+import ../commitguard { Guard }
 import ../device { Device, MemoryDisk, block_size, zero_block }
 import ../filesystem { FileSystem }
 import ../fs/contents
@@ -13,10 +14,11 @@ fn empty_volume() -> FileSystem {
   filesystem.mount()
 }
 
-// Counts the reads after the first, which is always of the superblock.
+// Counts the guard's own reads after the first, which is always of the superblock.
 fn reads_to_check(volume: FileSystem) -> Int {
+  guard = Guard.open()
   first = Device.read.calls.size
-  _ = volume.check()
+  _ = guard.check(volume.draft.pending, volume.draft.since)
   expect Device.read.calls[first].args.number == 0
   Device.read.calls.size - first - 1
 }
@@ -128,8 +130,10 @@ test "a commit adds one read and one block to its check, however much it overwri
   volume.commit()
   volume.write("/file", 0, bytes)
 
-  (checking, written) = (1 + reads_to_check(volume), volume.draft.pending.blocks.size)
+  start = Device.read.calls.size
+  _ = volume.check()
   before = Device.read.calls.size
+  (checking, written) = (before - start, volume.draft.pending.blocks.size)
   volume.commit()
   expect Device.read.calls.size - before == checking + 1
   expect Device.commit.calls.last()?.args.transaction.blocks.size == written + 1

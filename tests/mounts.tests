@@ -1,11 +1,12 @@
 // Several mounts of one device.
 
 import ../commitguard { Guard, Refused }
-import ../device { Device, DiskError, MemoryDisk, Transaction, block_size, zero_block }
+import ../device { Device, DiskError, MemoryDisk, Transaction, block_size, read_block, zero_block }
 import ../file_error { FileError }
 import ../filesystem { FileSystem }
 import ../inodes { Inode, Owner }
 import ../layout { read_commit_count }
+import ../reads { Reads }
 import ./failing_device { Failing }
 
 with Device = MemoryDisk.new(1000)
@@ -264,4 +265,22 @@ test "a format doesn't let a transaction from before it undo a commit after it" 
   }
 
   expect_out_of_date(edit b)
+}
+
+test "a caller of the guard can give it the blocks that it read, too" {
+  var (a, _) = two_mounts(), guard = Guard.open(), reads = Reads.new()
+  add_file(edit a, "/a", "one")
+  a.commit()
+
+  block = a.stat("/a").1.pointers[0]
+  var longer = Transaction {}, contents = with Device = edit reads { read_block(block) }
+  contents[3] = '!'
+  longer.write(block, contents)
+  expect guard.check(longer, reads: reads).violations.is_empty()
+
+  // This doesn't move the count of commits.
+  a.write("/a", 0, "two")
+  guard.commit(a.draft.take_pending())
+  expect guard.commit(longer, read_commit_count(), reads) fails DiskError.out_of_date
+  expect stored_files() == ["a=two"]
 }

@@ -3,7 +3,7 @@
 import random
 
 import ../changes { Changes }
-import ../commitguard { Refused }
+import ../commitguard { Guard, Refused }
 import ../device { BlockNumber, Device, MemoryDisk, block_size, read_block, zero_block }
 import ../directories { buckets_for }
 import ../draft { Draft }
@@ -11,7 +11,7 @@ import ../filesystem { FileSystem }
 import ../inodes { Owner, decode_owner }
 import ../layout { InodeNumber, Table, owner_size }
 import ./bugs { find_targets, plant_bug }
-import ./workload { Shape, perform_random }
+import ./workload { Shape, all_paths, perform, perform_random, random_operation, scatter }
 
 // Lists the reads that pass through it. `Device.read.calls` would keep every block, which is slow.
 type Recorder { reads: List<BlockNumber> = [] }
@@ -97,11 +97,18 @@ fn is_related(draft: Draft, changes: Changes, block: BlockNumber) -> Bool {
   is_changed and owner.index < file.block_count() < owner.end()
 }
 
-fn expect_related_reads(volume: FileSystem) {
-  var recorder = Recorder {}
-  report = with Device = edit recorder { volume.check() }
+// `edits` has what was read to make the transaction.
+fn expect_related_reads(volume: FileSystem, edits: Recorder) {
+  var recorder = Recorder {}, mounts = Recorder {}
+  guard = Guard.open()
+  report = with Device = edit recorder { guard.check(volume.draft.pending) }
   reads = recorder.reads
   expect Set.of(reads).size == reads.size
+
+  // A mount's check only adds the blocks that its edits read.
+  with Device = edit mounts { expect volume.check() == report }
+  expect Set.of(mounts.reads).size == mounts.reads.size
+  expect Set.of(reads + edits.reads).has_all(Set.of(mounts.reads))
 
   (draft, changes) = (volume.draft, report.changes)
   tables = related_tables(draft, changes)
@@ -142,10 +149,19 @@ test "a check reads only blocks that are related to its transaction, and none tw
   perform_random(edit volume, edit rng, 20)
   volume.commit()
   for _ in 0..30 {
-    perform_random(edit volume, edit rng, rng.below(3))
+    var edits = Recorder {}
+    for _ in 0..rng.below(3) {
+      if rng.chance(0.3) { scatter(edit volume.draft, edit rng) }
+      operation = random_operation(edit rng, all_paths(volume))
+      with Device = edit edits { _ = perform(edit volume, operation) }
+    }
+
     targets = find_targets(volume.draft)
-    for _ in 0..rng.below(3) { plant_bug(edit volume.draft, edit rng, targets) }
-    expect_related_reads(volume)
+    with Device = edit edits {
+      for _ in 0..rng.below(3) { plant_bug(edit volume.draft, edit rng, targets) }
+    }
+
+    expect_related_reads(volume, edits)
     volume.commit() catch Refused(_) {}
   }
 }

@@ -88,3 +88,26 @@ test "a file that's created during another's commit doesn't take its place, and 
     == if stored[1] { "f n0 n1" } else { "f n0" }
   check_whole_volume(1000, 100)
 }
+
+test "a write that begins during a format is out of date, and isn't refused" {
+  sim.set_max_delay(0ms)
+  volume = volume_with_dots()
+  delay = 5ms + 10ms * each(0..10)
+  with Device = Ascending {} {
+    stored = tasks.map_index(2, task => {
+      if task == 0 {
+        semaphore.with_permit(Committing, () => filesystem.format(100))
+        return false
+      }
+
+      var own = filesystem.mount()
+      _ = tasks.sleep(delay)
+      own.write("/f", 0, "x")
+      commit_in_turn(edit own)
+    })
+
+    expect not stored[1]
+  }
+
+  expect volume.list("/").is_empty()
+}

@@ -110,7 +110,7 @@ pub fn near_an_edge(edit rng: Rng, end: Int) -> u32 {
 
 // Has the next blocks and inodes allocated elsewhere, or they'd all be at the start of their
 // tables.
-fn scatter(edit draft: Draft, edit rng: Rng) {
+pub fn scatter(edit draft: Draft, edit rng: Rng) {
   draft.next_block = near_an_edge(edit rng, draft.layout.block_count)
   draft.next_inode = near_an_edge(edit rng, draft.layout.inode_count + 1)
 }
