@@ -22,11 +22,30 @@ pub type Draft {
   // What the edits have read from the disk since then. It's none while it's lent to an operation.
   internal reads: Reads? = none,
   is_editing: Bool = false,
-  // What `pending` held for each block that has been written since the last `checkpoint`.
-  undo: Map<BlockNumber, Block?> = Map(),
+  // The way back to the caller's checkpoint. It's none if that's an empty transaction.
+  to_checkpoint: Undo? = none,
+  // The way back to the start of the operation that's running, if one is.
+  to_operation: Undo? = none,
   // Where the next searches of the bitmaps begin. They wrap around, so these are only hints.
   internal next_block: Bound = 0,
   internal next_inode: Bound = 0,
+}
+
+// What the pending transaction held at some point, for each block that has been written since.
+type Undo { earlier: Map<BlockNumber, Block?> = Map() }
+
+fn Undo.note(edit self, pending: Transaction, number: BlockNumber) {
+  if not @earlier.has(number) { @earlier[number] = pending.blocks.get(number) }
+}
+
+fn Undo.restore(edit self, edit pending: Transaction) {
+  for number, earlier in replace(edit @earlier, Map()) {
+    if earlier is some(contents) {
+      pending.write(number, contents)
+    } else {
+      pending.blocks.swap_remove(number)
+    }
+  }
 }
 
 // Where a search of a bitmap may begin or end.
@@ -58,35 +77,42 @@ internal fn Draft.editing<T: Owned, E>(edit self, change: fn(edit Draft) -> T fa
 // The operation has to provide `reads` as its device, since `block` can't keep what it reads.
 internal fn Draft.attempt<E>(edit self, operation: fn(edit Draft, edit Reads) fails E)
     fails DiskError | E {
-  @checkpoint()
   @editing((edit draft) => {
     var reads = draft.reads.take() else Reads.new()
+    draft.to_operation = Undo {}
     operation(edit draft, edit reads) catch problem {
-      draft.reads = reads
-      draft.roll_back()
+      if edit draft.to_operation is some(undo) { undo.restore(edit draft.pending) }
+      draft.end_operation(reads)
       fail problem
     }
 
-    draft.reads = reads
+    draft.end_operation(reads)
   })
 }
 
-// Marks the state that `roll_back` returns to.
-pub fn Draft.checkpoint(edit self) { @undo = Map() }
+fn Draft.end_operation(edit self, take reads: Reads) {
+  @reads = reads
+  @to_operation = none
+}
 
+// Marks the state that `roll_back` returns to, in place of any earlier mark.
+pub fn Draft.checkpoint(edit self) {
+  @to_checkpoint = if @pending.blocks.is_empty() { none } else { Undo {} }
+}
+
+// Undoes every operation and raw edit since the checkpoint, which stays where it is. With no
+// checkpoint in this transaction, it leaves nothing pending.
 pub fn Draft.roll_back(edit self) {
-  for number, earlier in replace(edit @undo, Map()) {
-    if earlier is some(contents) {
-      @pending.write(number, contents)
-    } else {
-      @pending.blocks.swap_remove(number)
-    }
+  if edit @to_checkpoint is some(undo) {
+    undo.restore(edit @pending)
+  } else {
+    @pending = Transaction {}
   }
 }
 
 // Hands over the pending transaction, and begins an empty one.
 pub fn Draft.take_pending(edit self) -> Transaction {
-  @checkpoint()
+  @to_checkpoint = none
   @since = none
   @reads = none
   replace(edit @pending, Transaction {})
@@ -106,7 +132,8 @@ fn Draft.consult(edit self, number: BlockNumber) -> Block {
 pub fn Draft.set_block(edit self, number: BlockNumber, contents: Block) fails DiskError
     uses Device.read {
   @editing((edit draft) => {
-    if not draft.undo.has(number) { draft.undo[number] = draft.pending.blocks.get(number) }
+    if edit draft.to_checkpoint is some(undo) { undo.note(draft.pending, number) }
+    if edit draft.to_operation is some(undo) { undo.note(draft.pending, number) }
     draft.pending.write(number, contents)
   })
 }
