@@ -1,13 +1,17 @@
 // Openings that fail or are cut, one after another, when one of the two records is damaged.
 
-import ../device { BlockNumber, Device }
+import random { Rng }
+
+import ../device { Block, BlockNumber, Device }
 import ../filesystem
 import ../journal
 import ../journal/area { record_blocks }
 import ../journal_error { JournalError }
 import ../plain_disk { PlainDisk }
 import ../simulated_disk { Fate, Fault, SimulatedDisk }
-import ./journaled { add_file, formatted_disk, is_confirmed, reopened_files }
+import ./journaled {
+  add_file, disk_size, formatted_disk, is_confirmed, random_fate, reopened_files,
+}
 
 fn disk_with_accounts() -> SimulatedDisk {
   var disk = formatted_disk()
@@ -68,5 +72,71 @@ test "an opening that fails and then one that's cut don't lose a commit with one
       disk.restart(write => fates[choice / 3.pow(min(write.number, 3) - 1) % 3])
       expect reopened_files(edit disk) == "a=050 b=050"
     }
+  }
+}
+
+// If it `forgets`, it's like a real file: the writes of a flush that failed still read back, but no
+// later flush saves them.
+type Cached { disk: SimulatedDisk, forgets: Bool, cache: Map<BlockNumber, Block> = Map() }
+
+Cached is PlainDisk {
+  fn block_count(self) -> u32 { disk_size }
+
+  fn read(edit self, number: BlockNumber) -> PlainDisk.read {
+    if @cache.get(number) is some(contents) { return :ok(contents) }
+    with PlainDisk = edit @disk { PlainDisk.read(number) }
+  }
+
+  fn write(edit self, number: BlockNumber, contents: Block) -> PlainDisk.write {
+    earlier = @disk.unflushed.size
+    answer = with PlainDisk = edit @disk { PlainDisk.write(number, contents) }
+    if @disk.unflushed.size > earlier { @cache[number] = contents }
+    answer
+  }
+
+  fn flush(edit self) -> PlainDisk.flush {
+    answer = with PlainDisk = edit @disk { PlainDisk.flush() }
+    if answer == :failed and @forgets and @disk.has_power { @disk.restart(_ => :lost) }
+    answer
+  }
+}
+
+// Brings the power back if it's off, and sometimes cuts it first.
+fn Cached.settle(edit self, edit rng: Rng) {
+  if @disk.has_power and rng.chance(0.85) { return }
+  @disk.restart(_ => random_fate(edit rng))
+  @cache.clear()
+}
+
+test "with one record damaged, any run of failed and cut openings leaves all or none of a commit" (
+  seed: u32,
+) {
+  set_time_limit(120s)
+  var rng = random.new(seed)
+  start = disk_with_accounts()
+  for _ in 0..100 {
+    var cached = Cached { disk: copy start, forgets: rng.chance(0.5) }
+    confirmed = with PlainDisk = edit cached {
+      opened = journal.open()
+      PlainDisk.disk.fail_step(rng.between(5, 18), Fault.all[rng.below(3)])
+      with Device = take opened { transfer() }
+    }
+
+    cached.settle(edit rng)
+    if not confirmed and rng.chance(0.7) {
+      with PlainDisk = edit cached { damage(record_blocks[rng.below(2)]) }
+    }
+
+    // The first few steps are the ones that write the records.
+    for _ in 0..rng.below(7) {
+      steps_before = rng.below(if rng.chance(0.6) { 4 } else { opening_steps })
+      cached.disk.fail_step(steps_before, Fault.all[rng.below(3)])
+      with PlainDisk = edit cached { try_to_open() }
+      cached.settle(edit rng)
+    }
+
+    cached.disk.restart(_ => random_fate(edit rng))
+    files = reopened_files(edit cached.disk)
+    expect files == "a=050 b=050" or (files == "a=100 b=000" and not confirmed)
   }
 }
