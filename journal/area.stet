@@ -36,7 +36,7 @@ pub fn Area.fit(room: u32, disk_size: u32) -> Area? {
 
 pub fn log_blocks(entries: u32) -> Int { (Int(entries) * entry_size).ceil_div(block_size) }
 
-pub fn encode_label(room: u32) -> Block { sealed(label_magic, room, 0) }
+pub fn encode_label(room: u32) -> Block { sealed(label_magic, room, 0, 0) }
 
 // Returns the room, or none if the block isn't a label.
 pub fn decode_label(block: Block) -> u32? {
@@ -44,22 +44,33 @@ pub fn decode_label(block: Block) -> u32? {
   if block == encode_label(room) { room } else { none }
 }
 
-pub data Record { entries: u32, checksum: u64 }
+// A commit writes version 0. Recovery writes later ones, so that it can tell which it wrote last.
+pub data Record { entries: u32, checksum: u64, version: u64 = 0 }
 
-pub fn Record.encode(self) -> Block { sealed(record_magic, @entries, @checksum) }
+// Versions wrap around, since they're only ever compared with their neighbors.
+pub fn Record.next(self) -> Record { Record { ..self, version: @version +% 1 } }
+
+pub fn Record.encode(self) -> Block { sealed(record_magic, @entries, @checksum, @version) }
 
 // Returns none for a record that's cleared, torn or damaged.
 pub fn Record.decode(block: Block) -> Record? {
-  record = Record { entries: block.load_le32(8), checksum: block.load_le64(12) }
+  record = Record {
+    entries: block.load_le32(8),
+    checksum: block.load_le64(12),
+    version: block.load_le64(28),
+  }
+
   if block == record.encode() { record } else { none }
 }
 
-fn sealed(magic: Str, count: u32, checksum: u64) -> Block {
+// The version seeds the seal, so that version 0 is the block from before there were versions.
+fn sealed(magic: Str, count: u32, checksum: u64, version: u64) -> Block {
   var block = zero_block
   block[..8].copy_from(magic.bytes)
   block.store_le32(8, count)
   block.store_le64(12, checksum)
-  block.store_le64(20, crc.crc64(0, block[..20]))
+  block.store_le64(20, crc.crc64(version, block[..20]))
+  block.store_le64(28, version)
   block
 }
 

@@ -1,3 +1,5 @@
+import codec
+
 test "a label and a record read back, and neither passes for the other" (
   room: u32,
   record: Record,
@@ -13,6 +15,15 @@ test "a label or a record with a changed byte is no longer one" {
   record[at] ^= 1
   expect decode_label(label) is none and Record.decode(record) is none
 }
+
+test "a label and a record from before there were versions read as they did" {
+  var label = zero_block, record = zero_block
+  label[..28].copy_from(bytes_of("43474a4f55524e311000000000000000000000008bd7be3214c9ec14"))
+  record[..28].copy_from(bytes_of("4347434f4d4d4954070000006300000000000000a443e88f9799c4ec"))
+  expect decode_label(label) == 16 and Record.decode(record) == Record { entries: 7, checksum: 99 }
+}
+
+fn bytes_of(hex: Str) -> List<u8> { codec.from_hex(hex) else panic("that isn't hex") }
 
 expect decode_label(zero_block) is none and Record.decode(zero_block) is none
 

@@ -5,6 +5,8 @@
 //   3. The log is copied to the device.
 //   4. The records are cleared, so that no old record can describe the next commit's log.
 
+import arrays
+
 import ../device { Block, Transaction, zero_block }
 import ../journal_error { JournalError }
 import ../plain_disk { PlainDisk }
@@ -54,13 +56,15 @@ pub fn write_commit(area: Area, transaction: Transaction, placement: Placement) 
 //
 // If the last program stopped with the power on, what's read here may never have been flushed. So
 // whatever the later stages rely on is written and flushed again, even where it reads as it should.
+// A flush alone wouldn't do, since a real file never saves the writes of one that failed.
 pub fn recover(area: Area) {
-  // The device only gets the entries of a log that matched its record, once a record is flushed.
+  // The device only gets the entries of a log that matched its record, once both records are
+  // flushed.
   claim before PlainDisk.write(number, contents) {
     number == 1
       or number == 2
       or (nothing_has_failed()
-        and PlainDisk.flush.calls.size == 1
+        and PlainDisk.flush.calls.size == 2
         and last read_log returned log
         and any entry in 0..log.entries {
           number == area.device_start + log.target(entry) and contents == log.contents(entry)
@@ -68,17 +72,20 @@ pub fn recover(area: Area) {
   }
 
   claim PlainDisk.read.calls.size <= 2 + log_blocks(area.room)
-  claim PlainDisk.write.calls.size <= 3 + area.room
+  claim PlainDisk.write.calls.size <= 4 + area.room
 
-  for at, number in record_blocks {
-    record = Record.decode(plain_disk.read(number)) else continue
+  records = arrays.map(record_blocks, number => Record.decode(plain_disk.read(number)))
+  older = if records[0] is none or records[0] == records[1]?.next() { 1 } else { 0 }
+  if records[older] is some(record) {
     log = read_log(area, record)
 
-    // Only the other one is written, since a cut could tear the one record that's whole.
-    plain_disk.write(record_blocks[1 - at], record.encode())
+    // Once any of the log has been copied, the older record is safely on the disk, and the newer
+    // may not be. A cut can tear what's being written, so the older waits until the other is safe.
+    plain_disk.write(record_blocks[1 - older], record.next().encode())
+    plain_disk.flush()
+    plain_disk.write(record_blocks[older], record.next().next().encode())
     plain_disk.flush()
     copy_to_device(area, log)
-    break
   }
 
   set_records(zero_block)
@@ -86,7 +93,9 @@ pub fn recover(area: Area) {
 
 // The log was flushed before its record was written, so if they disagree, no power cut did that.
 fn read_log(area: Area, record: Record) -> Log {
-  claim if succeeds { result.record() == record }
+  claim if succeeds {
+    result.entries == record.entries and result.record().checksum == record.checksum
+  }
 
   if record.entries > area.room { fail JournalError.damaged_journal }
   var log = Log { entries: record.entries, bytes: [] }
@@ -94,7 +103,7 @@ fn read_log(area: Area, record: Record) -> Log {
     log.bytes.extend(plain_disk.read(u32(log_start + index)))
   }
 
-  if log.record() != record { fail JournalError.damaged_journal }
+  if log.record().checksum != record.checksum { fail JournalError.damaged_journal }
   for entry in 0..log.entries {
     if log.target(entry) >= area.device_size { fail JournalError.damaged_journal }
   }
