@@ -158,7 +158,7 @@ fn move_block(edit draft: Draft, edit rng: Rng, targets: Targets) {
 }
 
 // Changes the pointer at this position, whether it's in an inode or an indirect block.
-fn redirect(edit draft: Draft, targets: Targets, owner: Owner, from: u32, to: u32) {
+pub fn redirect(edit draft: Draft, targets: Targets, owner: Owner, from: u32, to: u32) {
   var inode = draft.inode(owner.inode)
   if inode.pointers.find(from) is some(slot) {
     inode.pointers[slot] = to

@@ -1,10 +1,16 @@
 // A transaction that's right but for one block's recorded owner gets just that reason.
 
-import ../commitguard { Refused }
-import ../device { Device, MemoryDisk, block_size }
+import random { Rng }
+
+import ../commitguard { Guard, Refused }
+import ../device { BlockNumber, Device, MemoryDisk, Transaction, block_size }
+import ../draft { Draft }
+import ../file_error { FileError }
 import ../filesystem { FileSystem }
 import ../inodes { Owner }
+import ./bugs { find_targets, redirect }
 import ./journaled { add_file }
+import ./workload { Shape, perform_random }
 
 // /a is file 2, and has handed all of its blocks to /b.
 fn exchanging(blocks: Int) -> FileSystem {
@@ -40,5 +46,59 @@ test "so is any block of a deeper tree" with Device = MemoryDisk.new(20_000) {
     expect volume.check().violations
       == [:block(change.block, :wrong_owner(change.before, change.after))]
     volume.draft.roll_back()
+  }
+}
+
+// Moves some block to another place, which may be one that the transaction has freed.
+fn relocate(edit draft: Draft, edit rng: Rng) {
+  targets = find_targets(draft)
+  (owner, block) = rng.choice(targets.blocks) else return
+  moved = draft.allocate_block(owner) catch FileError.no_blocks { return }
+  draft.set_block(moved, draft.block(block))
+  redirect(edit draft, targets, owner, block, moved)
+  draft.free_block(block)
+}
+
+// A block needn't be written if the disk has its contents already. So this stores some early, where
+// that harms no bookkeeping, and leaves them out of the transaction.
+fn store_early(edit draft: Draft, edit rng: Rng) {
+  on_disk = find_targets(Draft.new(draft.layout)).blocks
+  var early = Transaction {}
+  for block in draft.pending.blocks.keys() {
+    is_bookkeeping = on_disk.any(((owner, held)) => held == block and owner.is_bookkeeping())
+    if draft.layout.is_data(block) and not is_bookkeeping and rng.chance(0.7) {
+      early.write(block, draft.block(block))
+      draft.pending.blocks.swap_remove(block)
+    }
+  }
+
+  expect Device.commit(early) == :done
+}
+
+test "whatever a right transaction does, one wrong owner is the only reason given" (seed: u32)
+    with Device = MemoryDisk.new(Shape.cramped.block_count) {
+  set_time_limit(120s)
+  filesystem.format(Shape.cramped.inode_count)
+  var rng = random.new(seed), volume = filesystem.mount(), guard = Guard.open()
+  for _ in 0..12 {
+    perform_random(edit volume, edit rng, rng.below(8))
+    for _ in 0..rng.below(3) { relocate(edit volume.draft, edit rng) }
+    if rng.chance(0.5) { store_early(edit volume.draft, edit rng) }
+
+    // Each block whose owner changes keeps its old one, or gets none, or gets some other.
+    report = guard.check(volume.draft.pending)
+    expect report.violations == []
+    volume.draft.checkpoint()
+    for change in report.changes.owners {
+      for wrong in [change.before, none, rng.choice(report.changes.pointers)?.owner] {
+        if wrong == change.after { continue }
+        volume.draft.set_owner(change.block, wrong)
+        expect guard.check(volume.draft.pending).violations
+          == [:block(change.block, :wrong_owner(wrong, change.after))]
+        volume.draft.roll_back()
+      }
+    }
+
+    guard.commit(volume.draft.take_pending())
   }
 }
