@@ -4,7 +4,7 @@
 // can also be rewritten where they are, with no change above them. The owner table on the disk says
 // which of the written blocks those are.
 
-import ../changes { EntryChange, PointerChange }
+import ../changes { EntryChange, InodeChange, PointerChange }
 import ../device { Block, BlockNumber, DiskError, zero_block }
 import ../directories { decode_bucket }
 import ../inodes { Owner, inode_pointers, no_block, pointers_per_block }
@@ -13,12 +13,16 @@ import ./model { Model }
 import ./versions { Versions }
 
 type Comparison {
-  decoded: Decoded,
+  decoded: Decoded = Decoded {},
   // The bookkeeping blocks that have lost a pointer, and those that have gained one.
   released: Set<BlockNumber> = Set(),
   adopted: Set<BlockNumber> = Set(),
-  // How many more leaked blocks may be looked into. See `released_contents`.
-  allowance: Int,
+  // The leaked blocks that have been looked into. See `released_contents`.
+  leaked: Set<BlockNumber> = Set(),
+  // The blocks that gained a pointer and weren't looked into, and those that are to be even so.
+  // See `adopted_contents`.
+  skipped: List<BlockNumber> = [],
+  trusted: Set<BlockNumber> = Set(),
 }
 
 // Adds to what was decoded from the tables. `written` is the transaction's blocks in the data area.
@@ -27,23 +31,49 @@ pub fn compare_trees(
   written: [BlockNumber],
   take tables: Decoded,
 ) -> Decoded {
-  claim if succeeds { result.extends(tables, versions.layout) }
+  claim if succeeds { result.extends(old tables, versions.layout) }
   claim every model: Model {
     if succeeds and (old versions).shows(model) { versions.shows(model) }
   }
 
-  var comparison = Comparison { decoded: tables, allowance: versions.transaction.blocks.size }
-  for change in copy comparison.decoded.changes.inodes {
+  // Whether a block was handed over is only known once every dropped pointer has been found.
+  var comparison = Comparison {}
+  comparison.run(edit versions, tables.changes.inodes, written)
+  trusted = comparison.rightly_taken(edit versions)
+  if not trusted.is_empty() {
+    comparison = Comparison { leaked: comparison.leaked, trusted }
+    comparison.run(edit versions, tables.changes.inodes, written)
+  }
+
+  Decoded { changes, violations } = take comparison.decoded
+  tables.changes.pointers = changes.pointers
+  tables.changes.added = changes.added
+  tables.changes.removed = changes.removed
+  tables.violations.append(violations)
+  tables
+}
+
+fn Comparison.run(
+  edit self,
+  edit versions: Versions,
+  inodes: [InodeChange],
+  written: [BlockNumber],
+) {
+  claim every model: Model {
+    if succeeds and (old versions).shows(model) { versions.shows(model) }
+  }
+
+  for change in inodes {
     for slot in 0..inode_pointers {
       (before, after) = (change.before.pointers[slot], change.after.pointers[slot])
       was = Owner.in_inode(change.number, change.before.kind, slot)
       now = Owner.in_inode(change.number, change.after.kind, slot)
       if was == now {
-        comparison.pointer(edit versions, now, before, after)
+        @pointer(edit versions, now, before, after)
       } else {
         // A file became a directory or the reverse, so even a block that stays means something new.
-        comparison.pointer(edit versions, was, before, no_block)
-        comparison.pointer(edit versions, now, no_block, after)
+        @pointer(edit versions, was, before, no_block)
+        @pointer(edit versions, now, no_block, after)
       }
     }
   }
@@ -58,13 +88,31 @@ pub fn compare_trees(
   // Higher levels go first, since they decide whether a lower block is still where it was.
   rewritten.sort_by(((owner, _)) => -owner.level)
   for (owner, block) in rewritten {
-    if comparison.released.has(block) { continue }
+    if @released.has(block) { continue }
     (before, after) = (versions.block(:before, block), versions.block(:after, block))
     unmoved = PointerChange { owner, before: block, after: block }
-    comparison.contents(edit versions, unmoved, before, after)
+    @contents(edit versions, unmoved, before, after)
+  }
+}
+
+// The skipped blocks that were newly allocated or handed over, so that only their owners are wrong.
+// Unless they're looked into, whatever is under them is blamed too. It lists at most one for each
+// block that's written, since one bad write to the bitmap can allocate 8,192.
+fn Comparison.rightly_taken(self, edit versions: Versions) -> Set<BlockNumber> {
+  claim every model: Model {
+    if succeeds and (old versions).shows(model) { versions.shows(model) }
   }
 
-  comparison.decoded
+  var taken = Set<BlockNumber>()
+  if @skipped.is_empty() { return taken }
+  dropped = Set.of(@decoded.changes.pointers.map(change => change.before))
+  for block in @skipped {
+    if taken.size == versions.transaction.blocks.size { break }
+    was_available = dropped.has(block) or not versions.is_set(:before, :block_bitmap, block)
+    if was_available and versions.is_set(:after, :block_bitmap, block) { taken.add(block) }
+  }
+
+  taken
 }
 
 fn Comparison.pointer(
@@ -75,7 +123,6 @@ fn Comparison.pointer(
   after: BlockNumber,
 ) {
   decreases 2 * owner.level + 1
-  claim @decoded.extends(old @decoded, versions.layout)
   claim every model: Model {
     if succeeds and (old versions).shows(model) { versions.shows(model) }
   }
@@ -98,7 +145,6 @@ fn Comparison.contents(
   after: Block,
 ) {
   decreases 2 * above.owner.level
-  claim @decoded.extends(old @decoded, versions.layout)
   claim every model: Model {
     if succeeds and (old versions).shows(model) { versions.shows(model) }
   }
@@ -125,9 +171,11 @@ fn Comparison.released_contents(
   }
 
   @released.add(block)
-  if not has_new_owner(edit versions, block) {
-    if @allowance == 0 { return zero_block }
-    @allowance -= 1
+  if not has_new_owner(edit versions, block)
+      and not @trusted.has(block)
+      and not @leaked.has(block) {
+    if @leaked.size == versions.transaction.blocks.size { return zero_block }
+    @leaked.add(block)
   }
 
   versions.block(:before, block)
@@ -135,11 +183,16 @@ fn Comparison.released_contents(
 
 // A pointer will be refused if it leads out of the data area, to a block that's neither written nor
 // given a new owner, or to one that has another new pointer. What it leads to could be anything,
-// such as a block that points to itself, so that's left unread.
+// such as a block that points to itself, so that's left unread, unless it's `trusted`.
 fn Comparison.adopted_contents(edit self, edit versions: Versions, block: BlockNumber) -> Block {
   if not versions.layout.is_data(block) { return zero_block }
   is_mentioned = versions.transaction.blocks.has(block) or has_new_owner(edit versions, block)
-  if is_mentioned and @adopted.add(block) { versions.block(:after, block) } else { zero_block }
+  if not is_mentioned and not @trusted.has(block) {
+    @skipped.push(block)
+    return zero_block
+  }
+
+  if @adopted.add(block) { versions.block(:after, block) } else { zero_block }
 }
 
 // Every block that's rightly dropped or taken on has a new owner. A changed bit isn't enough of a

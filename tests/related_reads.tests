@@ -97,6 +97,17 @@ fn is_related(draft: Draft, changes: Changes, block: BlockNumber) -> Bool {
   is_changed and owner.index < file.block_count() < owner.end()
 }
 
+fn is_dropped(changes: Changes, block: BlockNumber) -> Bool {
+  changes.pointers.any(change => change.before == block and change.owner.is_bookkeeping())
+}
+
+// Whether the block becomes bookkeeping, and was newly allocated or handed over.
+fn is_taken_on(draft: Draft, changes: Changes, block: BlockNumber) -> Bool {
+  changes.pointers.any(change => change.after == block and change.owner.is_bookkeeping())
+    and (owner_on_disk(draft, block) is none
+      or changes.pointers.any(change => change.before == block))
+}
+
 // `edits` has what was read to make the transaction.
 fn expect_related_reads(volume: FileSystem, edits: Recorder) {
   var recorder = Recorder {}, mounts = Recorder {}
@@ -115,14 +126,15 @@ fn expect_related_reads(volume: FileSystem, edits: Recorder) {
   expect reads.filter(block => not draft.layout.is_data(block) and not tables.has(block)) == []
 
   // To explain a leak, a check may look into one dropped block for each block that's written.
-  var leaked = 0
-  for block in reads {
-    if not draft.layout.is_data(block) or is_related(draft, changes, block) { continue }
-    expect changes.pointers.any(change => change.before == block and change.owner.is_bookkeeping())
-    leaked += 1
-  }
-
-  expect leaked <= if report.violations.is_empty() { 0 } else { draft.pending.blocks.size }
+  // It may also look into as many that are rightly taken on, but for their owners. One that's
+  // handed over could be either.
+  others =
+    reads.filter(block => draft.layout.is_data(block) and not is_related(draft, changes, block))
+  allowance = if report.violations.is_empty() { 0 } else { draft.pending.blocks.size }
+  expect others.all(block => is_dropped(changes, block) or is_taken_on(draft, changes, block))
+  expect others.count(block => not is_taken_on(draft, changes, block)) <= allowance
+  expect others.count(block => not is_dropped(changes, block)) <= allowance
+  expect others.size <= 2 * allowance
 }
 
 // Gives a careless check something to walk: a wide tree, a directory of many buckets and a long
