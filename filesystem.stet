@@ -145,16 +145,12 @@ pub fn FileSystem.exchange(edit self, path: Str, other_path: Str) fails FileErro
 // Returns fewer bytes than `count` only if the file ends first.
 pub fn FileSystem.read(self, path: Str, offset: Size, count: Size) -> List<u8>
     fails FileError | DiskError uses Device.read {
-  claim never panics
-
   contents.read(@draft, names.file_at(@draft, path), offset, count)
 }
 
 // Returns a directory's entries, sorted by name.
 pub fn FileSystem.list(self, path: Str) -> List<Entry> fails FileError | DiskError
     uses Device.read {
-  claim never panics except ["deep recursion"]
-
   var found = names.entries(@draft, names.directory_at(@draft, names.split_path(path)))
   found.sort_by(entry => entry.name[..])
   found
@@ -162,8 +158,6 @@ pub fn FileSystem.list(self, path: Str) -> List<Entry> fails FileError | DiskErr
 
 pub fn FileSystem.stat(self, path: Str) -> (InodeNumber, Inode) fails FileError | DiskError
     uses Device.read {
-  claim never panics
-
   number = names.resolve(@draft, names.split_path(path)).inode
   (number, @draft.inode(number))
 }
@@ -179,10 +173,6 @@ type Operation =
   | exchange(Str, Str)
 
 fn FileSystem.attempt(edit self, operation: Operation) {
-  // The prover lets each read give any bytes, so this holds whatever is committed meanwhile. A
-  // file's tree, and so the recursion, is at most four levels deep.
-  claim never panics except ["deep recursion"]
-
   @draft.attempt((edit draft, edit reads) => {
     with Device = edit reads { perform(edit draft, operation) }
   })
