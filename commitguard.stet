@@ -52,7 +52,7 @@ pub fn Guard.check(
   self,
   transaction: Transaction,
   since: CommitCount? = none,
-  reads: Reads? = none,
+  reads: Reads = Reads.new(),
 ) -> Report fails DiskError uses Device.read {
   // A verdict is about the volume that's on the device, and not one that used to be, and is only
   // given on a transaction that isn't out of date.
@@ -67,9 +67,7 @@ pub fn Guard.check(
   // Each block that the transaction was made from is still as every read of it found it.
   claim every model: Model {
     if succeeds and model.describes(@layout, transaction) and not transaction.blocks.is_empty() {
-      if reads is some(earlier) {
-        every number, contents in earlier.blocks { contents == model.block(:before, number) }
-      }
+      every number, contents in reads.blocks { contents == model.block(:before, number) }
     }
   }
 
@@ -145,10 +143,7 @@ pub fn Guard.check(
     fail DiskError.out_of_date
   }
 
-  if reads is some(earlier) and not transaction.blocks.is_empty() {
-    confirm_reads(edit versions, earlier)
-  }
-
+  if not transaction.blocks.is_empty() { confirm_reads(edit versions, reads) }
   decoded = decode(edit versions)
   var report = Report { changes: decoded.changes, violations: decoded.violations }
 
@@ -172,7 +167,7 @@ pub fn Guard.commit(
   edit self,
   take transaction: Transaction,
   since: CommitCount? = none,
-  reads: Reads? = none,
+  reads: Reads = Reads.new(),
 ) fails Refused | DiskError uses Device.read, Device.commit {
   // The device gets nothing unless the transaction was checked, and nothing was wrong with it.
   claim before Device.commit(_) {
@@ -224,7 +219,7 @@ pub fn Guard.commit(
 }
 
 // Returns what a transaction changes, or fails if it may not be stored.
-fn Guard.approve(self, transaction: Transaction, since: CommitCount?, reads: Reads?) -> Changes {
+fn Guard.approve(self, transaction: Transaction, since: CommitCount?, reads: Reads) -> Changes {
   // A commit that lands during the check spoils its verdict, whatever that is.
   began = counted(transaction, since)
   report = @check(transaction, since, reads) catch DiskError.damaged(block) {

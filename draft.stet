@@ -12,15 +12,15 @@ import ./device {
 import ./file_error { FileError }
 import ./inodes { Inode, Owner, encode_owner }
 import ./layout { CommitCount, InodeNumber, Layout, Table, inode_size, read_commit_count, root }
-import ./reads { Reads }
+import ./reads { Nobody, Reads, Witness }
 
 pub type Draft {
   pub readonly layout: Layout,
   pub pending: Transaction = Transaction {},
   // The volume's count of commits, from just before the first edit in `pending` read anything.
   pub readonly since: CommitCount? = none,
-  // What the edits have read from the disk since then. It's none while it's lent to an operation.
-  internal reads: Reads? = none,
+  // What the edits have read from the disk since then.
+  internal reads: Reads = Reads.new(),
   is_editing: Bool = false,
   // The way back to the caller's checkpoint. It's none if that's an empty transaction.
   to_checkpoint: Undo? = none,
@@ -74,11 +74,11 @@ internal fn Draft.editing<T: Owned, E>(edit self, change: fn(edit Draft) -> T fa
 // Runs an operation of the file system, and undoes it if it fails. Half of one would be refused,
 // and would take the rest of the transaction with it.
 //
-// The operation has to provide `reads` as its device, since `block` can't keep what it reads.
+// The operation has to provide the reads that it's lent as the witness of its lookups.
 internal fn Draft.attempt<E>(edit self, operation: fn(edit Draft, edit Reads) fails E)
     fails DiskError | E {
   @editing((edit draft) => {
-    var reads = draft.reads.take() else Reads.new()
+    var reads = replace(edit draft.reads, Reads.new())
     draft.to_operation = Undo {}
     operation(edit draft, edit reads) catch problem {
       if edit draft.to_operation is some(undo) { undo.restore(edit draft.pending) }
@@ -91,7 +91,7 @@ internal fn Draft.attempt<E>(edit self, operation: fn(edit Draft, edit Reads) fa
 }
 
 fn Draft.end_operation(edit self, take reads: Reads) {
-  @reads = reads
+  @reads.merge(reads)
   @to_operation = none
 }
 
@@ -114,7 +114,7 @@ pub fn Draft.roll_back(edit self) {
 pub fn Draft.take_pending(edit self) -> Transaction {
   @to_checkpoint = none
   @since = none
-  @reads = none
+  @reads = Reads.new()
   replace(edit @pending, Transaction {})
 }
 
@@ -122,11 +122,17 @@ pub fn Draft.block(self, number: BlockNumber) -> Block fails DiskError uses Devi
   @pending.blocks.get(number) else read_block(number)
 }
 
-// The same, for an edit that depends on the block.
+// The same, for a raw edit that depends on the block.
 fn Draft.consult(edit self, number: BlockNumber) -> Block {
+  @pending.blocks.get(number) else @reads.read(number)
+}
+
+// The same, for a lookup, which may be part of an operation.
+internal fn Draft.look_up_block(self, number: BlockNumber) -> Block {
   if @pending.blocks.get(number) is some(written) { return written }
-  edit reads = @reads else return read_block(number)
-  with Device = edit reads { read_block(number) }
+  contents = read_block(number)
+  Witness.saw(number, contents)
+  contents
 }
 
 pub fn Draft.set_block(edit self, number: BlockNumber, contents: Block) fails DiskError
@@ -151,9 +157,13 @@ pub fn Draft.patch(edit self, number: BlockNumber, at: Size, bytes: [u8]) fails 
 }
 
 pub fn Draft.inode(self, number: InodeNumber) -> Inode fails DiskError uses Device.read {
+  with Witness = Nobody {} { @look_up_inode(number) }
+}
+
+internal fn Draft.look_up_inode(self, number: InodeNumber) -> Inode {
   spot = @layout.spot(:inodes, number)
   if not @layout.has_inode(number) { fail DiskError.damaged(spot.block) }
-  block = @block(spot.block)
+  block = @look_up_block(spot.block)
   Inode.decode(block[spot.at..spot.at + inode_size]) catch _ { fail DiskError.damaged(spot.block) }
 }
 

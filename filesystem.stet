@@ -16,6 +16,7 @@ import ./inodes { Inode, Kind }
 import ./layout {
   InodeNumber, Layout, LayoutError, cleared_superblock, commit_count, read_commit_count, root,
 }
+import ./reads { Nobody, Reads, Witness }
 
 // A device may have several mounts. A commit puts the others' pending operations out of date.
 pub unique type FileSystem {
@@ -81,7 +82,7 @@ pub fn FileSystem.commit(edit self) fails Refused | DiskError uses Device.read, 
 
   // Blocks that were put straight into `pending` have no `since`, but their commit still counts.
   began = @draft.since
-  reads = @draft.reads.take()
+  reads = replace(edit @draft.reads, Reads.new())
   transaction = @draft.take_pending()
   since = began else read_commit_count()
   if @wipes {
@@ -145,24 +146,29 @@ pub fn FileSystem.exchange(edit self, path: Str, other_path: Str) fails FileErro
 // Returns fewer bytes than `count` only if the file ends first.
 pub fn FileSystem.read(self, path: Str, offset: Size, count: Size) -> List<u8>
     fails FileError | DiskError uses Device.read {
-  contents.read(@draft, names.file_at(@draft, path), offset, count)
+  with Witness = Nobody {} {
+    contents.read(@draft, names.file_at(@draft, path), offset, count)
+  }
 }
 
 // Returns a directory's entries, sorted by name.
 pub fn FileSystem.list(self, path: Str) -> List<Entry> fails FileError | DiskError
     uses Device.read {
-  var found = names.entries(@draft, names.directory_at(@draft, names.split_path(path)))
+  var found = with Witness = Nobody {} {
+    names.entries(@draft, names.directory_at(@draft, names.split_path(path)))
+  }
+
   found.sort_by(entry => entry.name[..])
   found
 }
 
 pub fn FileSystem.stat(self, path: Str) -> (InodeNumber, Inode) fails FileError | DiskError
     uses Device.read {
-  number = names.resolve(@draft, names.split_path(path)).inode
+  number = with Witness = Nobody {} { names.resolve(@draft, names.split_path(path)).inode }
   (number, @draft.inode(number))
 }
 
-// These are data, since a closure's reads wouldn't go through the `with` in `attempt`.
+// These are data, since a closure's lookups wouldn't go through the `with` in `attempt`.
 type Operation =
   | create(Str, Kind)
   | link(Str, Str)
@@ -174,11 +180,15 @@ type Operation =
 
 fn FileSystem.attempt(edit self, operation: Operation) {
   @draft.attempt((edit draft, edit reads) => {
-    with Device = edit reads { perform(edit draft, operation) }
+    with Witness = edit reads { perform(edit draft, operation) }
   })
 }
 
 fn perform(edit draft: Draft, operation: Operation) {
+  // Whatever an operation reads is kept, apart from the count of commits.
+  claim never uses Device.read except [Draft.look_up_block, Reads.read, read_commit_count]
+  claim Draft.inode never called
+
   match operation {
     :create(path, kind) => create(edit draft, path, kind)
     :link(path, new_path) => add_name(edit draft, path, new_path)
@@ -216,7 +226,7 @@ fn unlink(edit draft: Draft, directory: InodeNumber, name: Str) {
     fail FileError.not_empty
   }
 
-  var inode = draft.inode(entry.inode)
+  var inode = draft.look_up_inode(entry.inode)
   if inode.links > 1 {
     draft.set_inode(entry.inode, Inode { ..inode, links: inode.links - 1 })
   } else {
@@ -228,7 +238,7 @@ fn unlink(edit draft: Draft, directory: InodeNumber, name: Str) {
 fn add_name(edit draft: Draft, path: Str, new_path: Str) {
   number = names.file_at(draft, path)
   (directory, name) = vacancy(draft, new_path)
-  var inode = draft.inode(number)
+  var inode = draft.look_up_inode(number)
   inode.links = inode.links.checked_add(1) else fail FileError.too_many_links
   draft.set_inode(number, inode)
   names.insert(edit draft, directory, Entry { name, inode: number, kind: :file })
@@ -248,6 +258,6 @@ fn move_name(edit draft: Draft, path: Str, new_path: Str) {
   _ = names.remove(edit draft, from, name)
   names.insert(edit draft, to, Entry { ..entry, name: new_name })
   if entry.kind == :directory {
-    draft.set_inode(entry.inode, Inode { ..draft.inode(entry.inode), parent: to })
+    draft.set_inode(entry.inode, Inode { ..draft.look_up_inode(entry.inode), parent: to })
   }
 }

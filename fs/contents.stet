@@ -18,7 +18,7 @@ pub fn find_block(draft: Draft, number: InodeNumber, inode: Inode, index: Int) -
     decreases owner.level
 
     child = owner.slot_toward(index)
-    block = try follow(draft, draft.block(block).load_le32(4 * child))
+    block = try follow(draft, draft.look_up_block(block).load_le32(4 * child))
     owner = owner.child(child)
   }
 
@@ -41,7 +41,7 @@ pub fn ensure_block(
 
     child = owner.slot_toward(index)
     owner = owner.child(child)
-    block = follow(draft, draft.block(block).load_le32(4 * child)) else {
+    block = follow(draft, draft.look_up_block(block).load_le32(4 * child)) else {
       fresh = draft.allocate_block(owner)
       draft.patch(block, 4 * child, fresh.le_bytes())
       fresh
@@ -82,7 +82,7 @@ fn collect(
   block = follow(draft, pointer) else return
   found.push((owner, block))
   if owner.level == 0 { return }
-  pointers = draft.block(block)
+  pointers = draft.look_up_block(block)
   for slot in 0..pointers_per_block {
     collect(draft, owner.child(slot), pointers.load_le32(4 * slot), edit found)
   }
@@ -105,7 +105,7 @@ fn prune(edit draft: Draft, owner: Owner, pointer: BlockNumber, index: Int) -> B
   block = follow(draft, pointer) else return no_block
   is_kept = owner.index < index
   if owner.level > 0 {
-    var pointers = draft.block(block)
+    var pointers = draft.look_up_block(block)
     for slot in 0..pointers_per_block {
       child = prune(edit draft, owner.child(slot), pointers.load_le32(4 * slot), index)
       pointers.store_le32(4 * slot, child)
@@ -120,7 +120,7 @@ fn prune(edit draft: Draft, owner: Owner, pointer: BlockNumber, index: Int) -> B
 }
 
 pub fn read(draft: Draft, number: InodeNumber, offset: Size, count: Size) -> List<u8> {
-  inode = draft.inode(number)
+  inode = draft.look_up_inode(number)
   end = min(offset + count, inode.size)
   var bytes = List<u8>(), position = offset
   while position < end {
@@ -129,7 +129,7 @@ pub fn read(draft: Draft, number: InodeNumber, offset: Size, count: Size) -> Lis
     at = position % block_size
     size = min(block_size - at, end - position)
     found = find_block(draft, number, inode, position / block_size)
-    contents = if found is some(block) { draft.block(block) } else { zero_block }
+    contents = if found is some(block) { draft.look_up_block(block) } else { zero_block }
     bytes.extend(contents[at..at + size])
     position += size
   }
@@ -141,7 +141,7 @@ pub fn write(edit draft: Draft, number: InodeNumber, offset: Size, bytes: [u8]) 
   if bytes.is_empty() { return }
   if offset + bytes.size > max_file_size { fail FileError.too_large }
 
-  var inode = draft.inode(number), done = 0
+  var inode = draft.look_up_inode(number), done = 0
   while done < bytes.size {
     decreases bytes.size - done
 
@@ -159,7 +159,7 @@ pub fn write(edit draft: Draft, number: InodeNumber, offset: Size, bytes: [u8]) 
 pub fn resize(edit draft: Draft, number: InodeNumber, size: Size) {
   if size > max_file_size { fail FileError.too_large }
 
-  var inode = draft.inode(number)
+  var inode = draft.look_up_inode(number)
   is_shrinking = size < inode.size
   inode.size = size
   if is_shrinking {
@@ -176,7 +176,7 @@ pub fn resize(edit draft: Draft, number: InodeNumber, size: Size) {
 
 // Exchanges two files' contents by handing their blocks over, without copying any.
 pub fn exchange(edit draft: Draft, first: InodeNumber, second: InodeNumber) {
-  (was_first, was_second) = (draft.inode(first), draft.inode(second))
+  (was_first, was_second) = (draft.look_up_inode(first), draft.look_up_inode(second))
   adopt(edit draft, first, Inode { ..was_second, links: was_first.links })
   adopt(edit draft, second, Inode { ..was_first, links: was_second.links })
 }

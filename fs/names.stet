@@ -54,10 +54,10 @@ pub fn find(draft: Draft, directory: InodeNumber, name: Str) -> Entry? {
 }
 
 fn search(draft: Draft, directory: InodeNumber, name: Str) -> (BlockNumber, Entry)? {
-  inode = draft.inode(directory)
+  inode = draft.look_up_inode(directory)
   for index in buckets_for(name) {
     block = find_block(draft, directory, inode, index) else continue
-    bucket = draft.block(block)
+    bucket = draft.look_up_block(block)
     count = count_named(bucket, name) catch _ { fail DiskError.damaged(block) }
     if count == 0 { continue }
     stored = decode_bucket(bucket) catch _ { fail DiskError.damaged(block) }
@@ -71,9 +71,9 @@ fn search(draft: Draft, directory: InodeNumber, name: Str) -> (BlockNumber, Entr
 
 pub fn entries(draft: Draft, directory: InodeNumber) -> List<Entry> {
   var found = List<Entry>()
-  for (owner, block) in all_blocks(draft, directory, draft.inode(directory)) {
+  for (owner, block) in all_blocks(draft, directory, draft.look_up_inode(directory)) {
     if owner.level > 0 { continue }
-    bucket = draft.block(block)
+    bucket = draft.look_up_block(block)
     stored = decode_bucket(bucket) catch _ { fail DiskError.damaged(block) }
     for entry in stored { found.push(entry.entry()) }
   }
@@ -83,11 +83,11 @@ pub fn entries(draft: Draft, directory: InodeNumber) -> List<Entry> {
 
 // Puts an entry in the first of its buckets that has room. Link counts are left to the caller.
 pub fn insert(edit draft: Draft, directory: InodeNumber, entry: Entry) {
-  var inode = draft.inode(directory)
+  var inode = draft.look_up_inode(directory)
   pointers = inode.pointers
   for index in buckets_for(entry.name) {
     block = ensure_block(edit draft, directory, edit inode, index)
-    bucket = draft.block(block)
+    bucket = draft.look_up_block(block)
     longer = with_entry(bucket, entry) catch _ { fail DiskError.damaged(block) }
     draft.set_block(block, longer else continue)
     if inode.pointers != pointers { draft.set_inode(directory, inode) }
@@ -100,7 +100,7 @@ pub fn insert(edit draft: Draft, directory: InodeNumber, entry: Entry) {
 // Takes an entry out. Link counts are left to the caller, and the directory keeps an empty bucket.
 pub fn remove(edit draft: Draft, directory: InodeNumber, name: Str) -> Entry {
   (block, entry) = search(draft, directory, name) else fail FileError.not_found
-  bucket = draft.block(block)
+  bucket = draft.look_up_block(block)
   shorter = without_entry(bucket, name) catch _ { fail DiskError.damaged(block) }
 
   // Another mount's commit may have taken the name since the search.

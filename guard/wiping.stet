@@ -28,7 +28,7 @@ internal fn Guard.commit_and_wipe(
   edit self,
   take transaction: Transaction,
   since: CommitCount,
-  reads: Reads?,
+  reads: Reads,
 ) fails Refused | DiskError uses Device.read, Device.commit {
   claim never uses Device.commit except [Guard.commit, wipe]
 
@@ -93,7 +93,7 @@ fn Guard.blocks_to_wipe(
   self,
   transaction: Transaction,
   since: CommitCount,
-  reads: Reads?,
+  reads: Reads,
 ) -> List<BlockNumber> {
   claim every model: Model {
     if succeeds and model.describes(@layout, transaction) {

@@ -273,7 +273,7 @@ test "a caller of the guard can give it the blocks that it read, too" {
   a.commit()
 
   block = a.stat("/a").1.pointers[0]
-  var longer = Transaction {}, contents = with Device = edit reads { read_block(block) }
+  var longer = Transaction {}, contents = reads.read(block)
   contents[3] = '!'
   longer.write(block, contents)
   expect guard.check(longer, reads: reads).violations.is_empty()
