@@ -54,7 +54,7 @@ internal type Bound = Int where 0 <= it <= 1 << 32
 pub fn Draft.new(layout: Layout) -> Draft { Draft { layout } }
 
 // Runs an edit, which may be made of others. If it's the first of a transaction, it sets `since`.
-internal fn Draft.editing<T: Owned, E>(edit self, change: fn(edit Draft) -> T fails E) -> T
+fn Draft.editing<T: Owned, E>(edit self, change: fn(edit Draft) -> T fails E) -> T
     fails DiskError | E {
   has_begun = @since is not none and not @pending.blocks.is_empty()
   if has_begun or @is_editing { return change(edit self) }

@@ -5,9 +5,7 @@
 //   3. The log is copied to the device.
 //   4. The records are cleared, so that no old record can describe the next commit's log.
 
-import arrays
-
-import ../device { Block, Transaction, zero_block }
+import ../device { Block, BlockNumber, Transaction, zero_block }
 import ../journal_error { JournalError }
 import ../plain_disk { PlainDisk }
 import ./area { Area, Log, Record, log_blocks, log_start, record_blocks }
@@ -74,7 +72,7 @@ pub fn recover(area: Area) {
   claim PlainDisk.read.calls.size <= 2 + log_blocks(area.room)
   claim PlainDisk.write.calls.size <= 4 + area.room
 
-  records = arrays.map(record_blocks, number => Record.decode(plain_disk.read(number)))
+  records = [read_record(record_blocks[0]), read_record(record_blocks[1])]
   older = if records[0] is none or records[0] == records[1]?.next() { 1 } else { 0 }
   if records[older] is some(record) {
     log = read_log(area, record)
@@ -90,6 +88,8 @@ pub fn recover(area: Area) {
 
   set_records(zero_block)
 }
+
+fn read_record(number: BlockNumber) -> Record? { Record.decode(plain_disk.read(number)) }
 
 // The log was flushed before its record was written, so if they disagree, no power cut did that.
 fn read_log(area: Area, record: Record) -> Log {
