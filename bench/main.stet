@@ -1,6 +1,7 @@
 // Times the guard and counts its reads, on a volume of 4 GiB as it fills with half a million files.
 // It fails if a check of one small operation reads more than a few blocks.
 
+import ../commitguard { Guard }
 import ../device { BlockNumber, Device, MemoryDisk, block_size }
 import ../filesystem { FileSystem }
 
@@ -30,8 +31,9 @@ data Totals {
 
 fn Totals.check_and_commit(edit self, edit volume: FileSystem) {
   var counter = Counter {}
+  guard = Guard.open()
   start = Clock.monotonic()
-  with Device = edit counter { _ = volume.check() }
+  with Device = edit counter { _ = guard.check(volume.draft.pending) }
   @time += Clock.monotonic() - start
   @checks += 1
   @blocks += volume.draft.pending.blocks.size
