@@ -1,7 +1,10 @@
 # Notes
 
 ## Open questions about the spec
-None.
+- Does a record that a power cut tore count as damaged? It does here. If a cut tears one record during
+  an opening, and the other is damaged before the next, half a commit can be left. An opening has to
+  rewrite records that read as whole, since a real file may not have saved them, and ruling this out
+  would take a third record, which today's disks have no block for.
 
 ## Rules that must always hold
 1. A block that gains a pointer was allocated in the same transaction, or was handed over by exactly
@@ -13,15 +16,20 @@ None.
 5. A check reads the transaction and a few related blocks. It never scans the volume.
 6. However several mounts' operations and commits are interleaved, the volume holds just what the
    successful commits' operations would give if those commits were carried out one after another.
+   That holds in whatever order the device stores blocks, and with a lock only around commits.
 7. A commit that's out of date changes nothing on disk, not even in a journal, and a lone mount is
-   never out of date, unless its volume is formatted under it.
+   never out of date, unless its volume is formatted or written to under it.
 8. Wherever the power is cut under a journal, the reopened volume holds every commit that succeeded,
-   and all or none of the one under way, files' bytes included.
+   and all or none of the one under way, files' bytes included. That holds with one record damaged,
+   however many openings then fail or are cut.
 9. A commit that's too large for the room changes nothing on disk, not even in the journal.
 10. Recovery never copies a damaged block of the journal to the volume, and its work depends on the
     room, never on the volume's size.
 11. When a wiping mount's commit has succeeded, every block that it left newly free holds only zeros.
 12. A mount that doesn't ask for wiping wipes nothing, and pays nothing for it.
+13. Whatever other tasks commit meanwhile under the lock, no call ends the program.
+14. Nothing that was rolled back is committed.
+15. A transaction that's right but for one block's recorded owner is refused for that reason alone.
 
 ## Other rules
 - The package's own file system is the "supplied" one of SPEC.md.
@@ -41,11 +49,14 @@ None.
   A commit is refused, out of date or too large just as it would be there, and then wipes nothing.
 - If wiping can't be finished, for any reason, the commit fails as unconfirmed, though its operations
   are stored. No later commit or recovery finishes it. Another commit that lands first is such a reason.
-- A commit counts once, however much it wipes. A mount that begins during the wiping isn't out of date.
+- A commit counts once, however much it wipes. A mount that begins during the wiping isn't out of date,
+  unless a raw edit reads a block that's then wiped.
 - Preparing a disk clears its journal and its volume's superblock, and doesn't erase the other blocks.
   The count of commits begins again, so don't keep a mount from before it. If it's cut, the disk is as
   it was, has no journal, or is prepared.
 - Opening a prepared disk always writes and flushes, even if there's nothing to recover.
+- If an opening was cut short, finish it with this version of the package. One from before records had
+  versions takes those that a recovery wrote for damaged.
 - An image's disk is the whole blocks that the file had when it was wrapped, up to 2^32 - 1 of them.
 - Blocks are 1 KiB. A volume has fewer than 2^32 blocks and inodes, a file holds a little over
   16 GiB and has up to 65,535 names, and a name is 1 to 255 bytes of UTF-8.
@@ -77,4 +88,6 @@ None.
   mounts out of date. An operation that writes no block, such as a write of no bytes, isn't pending.
 - Only `check` and `commit` say that a mount is out of date. Until then it sees its pending blocks
   over the newer volume, so its reads may be wrong, and an operation may fail, even with `damaged`.
+- What a failed or rolled back operation read can still put its mount out of date, until nothing is
+  pending.
 - Writing no bytes to a file doesn't change its size.
