@@ -2,8 +2,8 @@ import ./device { MemoryDisk, zero_block }
 import ./directories { Entry }
 import ./filesystem
 import ./fs/names
-import ./tests/full_check { check_whole_volume }
-import ./tests/sample { block_count, inode_count, refusal, sample_volume }
+import ./tests/helpers/full_check { check_whole_volume }
+import ./tests/helpers/sample { block_count, inode_count, refusal, sample_volume }
 
 with Device = MemoryDisk.new(block_count)
 

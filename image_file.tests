@@ -4,10 +4,10 @@ import ./device { Device, DiskError }
 import ./filesystem
 import ./journal
 import ./journal_error { JournalError }
-import ./tests/full_check { check_whole_volume }
-import ./tests/journaled { add_file, disk_size, inode_count, journal_size, room }
+import ./tests/helpers/full_check { check_whole_volume }
+import ./tests/helpers/journaled { add_file, disk_size, inode_count, journal_size, room }
 import ./tests/power_cuts { expect_old_or_new, replacing }
-import ./tests/workload { perform }
+import ./tests/helpers/workload { perform }
 
 with Fs, Disk, FileInfo, FileControl = FakeDisk.new()
 

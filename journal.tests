@@ -2,7 +2,7 @@ import ./device { MemoryDisk, block_size }
 import ./filesystem
 import ./layout { LayoutError }
 import ./simulated_disk { SimulatedDisk }
-import ./tests/journaled {
+import ./tests/helpers/journaled {
   disk_size, disk_with, formatted_disk, inode_count, journal_size, reopened_files, room,
 }
 

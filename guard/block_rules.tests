@@ -1,5 +1,5 @@
 import ../device { Device, MemoryDisk, block_size }
-import ../tests/sample { block_count, refusal, sample_volume, set_pointer }
+import ../tests/helpers/sample { block_count, refusal, sample_volume, set_pointer }
 
 with Device = MemoryDisk.new(block_count)
 

@@ -1,6 +1,6 @@
 import ../device { Device, MemoryDisk, zero_block }
 import ../filesystem { FileSystem }
-import ../tests/sample { block_count, sample_volume }
+import ../tests/helpers/sample { block_count, sample_volume }
 
 with Device = MemoryDisk.new(block_count)
 

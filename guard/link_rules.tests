@@ -3,7 +3,7 @@ import ../directories { Entry }
 import ../filesystem { FileSystem }
 import ../fs/names
 import ../inodes { Kind }
-import ../tests/sample { block_count, refusal, sample_volume }
+import ../tests/helpers/sample { block_count, refusal, sample_volume }
 
 with Device = MemoryDisk.new(block_count)
 

@@ -4,7 +4,7 @@ import ../filesystem { FileSystem }
 import ../fs/contents
 import ../fs/names
 import ../inodes { Kind, max_file_blocks }
-import ../tests/sample { block_count, inode_count, refusal, sample_volume, set_pointer }
+import ../tests/helpers/sample { block_count, inode_count, refusal, sample_volume, set_pointer }
 
 with Device = MemoryDisk.new(block_count)
 

@@ -1,6 +1,6 @@
 import ../device { Device, MemoryDisk, block_size }
 import ../filesystem { FileSystem }
-import ../tests/sample { block_count, refusal, sample_volume, set_pointer }
+import ../tests/helpers/sample { block_count, refusal, sample_volume, set_pointer }
 
 with Device = MemoryDisk.new(block_count)
 

@@ -6,9 +6,11 @@ import ../changes { Changes, EntryChange }
 import ../commitguard { Guard, Refused }
 import ../device { Device, DiskError, MemoryDisk, Transaction, read_block }
 import ../filesystem { FileSystem }
-import ./bugs { find_targets, plant_bug }
-import ./full_check { Broken, Name, Position, Structure, check_whole_volume, walk_whole_volume }
-import ./workload { Shape, perform_random }
+import ./helpers/bugs { find_targets, plant_bug }
+import ./helpers/full_check {
+  Broken, Name, Position, Structure, check_whole_volume, walk_whole_volume,
+}
+import ./helpers/workload { Shape, perform_random }
 
 // Shows the disk as a transaction would leave it.
 type Preview { transaction: Transaction }

@@ -8,7 +8,7 @@ import ../file_error { FileError }
 import ../filesystem
 import ../journal
 import ../plain_disk { PlainDisk }
-import ./journaled { disk_with }
+import ./helpers/journaled { disk_with }
 
 type SlowReads {}
 

@@ -6,7 +6,7 @@ import ../journal/area { Log, encode_label, label_block, log_start, record_block
 import ../journal_error { JournalError }
 import ../plain_disk { PlainDisk }
 import ../simulated_disk { SimulatedDisk }
-import ./journaled { cut, disk_size, formatted_disk, journal_size, reopened_files, room }
+import ./helpers/journaled { cut, disk_size, formatted_disk, journal_size, reopened_files, room }
 import ./power_cuts { expect_old_or_new, stop_replacing }
 
 fn overwrite(number: BlockNumber, contents: Block) {

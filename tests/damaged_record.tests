@@ -9,7 +9,7 @@ import ../journal/area { record_blocks }
 import ../journal_error { JournalError }
 import ../plain_disk { PlainDisk }
 import ../simulated_disk { Fate, Fault, SimulatedDisk }
-import ./journaled {
+import ./helpers/journaled {
   add_file, disk_size, formatted_disk, is_confirmed, random_fate, reopened_files,
 }
 

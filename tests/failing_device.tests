@@ -3,9 +3,9 @@
 import ../device { BlockNumber, Device, DiskError, MemoryDisk, Transaction, block_size }
 import ../filesystem
 import ../layout { LayoutError }
-import ./full_check { check_whole_volume }
-import ./sample { block_count, inode_count, sample_volume }
-import ./workload { Operation, perform }
+import ./helpers/full_check { check_whole_volume }
+import ./helpers/sample { block_count, inode_count, sample_volume }
+import ./helpers/workload { Operation, perform }
 
 with Device = MemoryDisk.new(block_count)
 

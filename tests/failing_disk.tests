@@ -8,9 +8,9 @@ import ../filesystem
 import ../journal
 import ../plain_disk { PlainDisk }
 import ../simulated_disk { Fault }
-import ./journaled { disk_with, reopened_files }
+import ./helpers/journaled { disk_with, reopened_files }
 import ./power_cuts { commit_each, expect_old_or_new, replacing }
-import ./workload { perform }
+import ./helpers/workload { perform }
 
 // Eight blocks of log, seven of the device, two records twice, and four flushes.
 const commit_steps = 23

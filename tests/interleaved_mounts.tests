@@ -6,10 +6,10 @@ import random { Rng }
 import ../device { Device, DiskError, MemoryDisk }
 import ../file_error { FileError }
 import ../filesystem { FileSystem }
-import ./filesystem_model { Model, expect_same }
-import ./full_check { check_whole_volume }
+import ./helpers/filesystem_model { Model, expect_same }
+import ./helpers/full_check { check_whole_volume }
 import ./mounts { out_of_date }
-import ./workload { Operation, Shape, all_paths, perform, random_operation }
+import ./helpers/workload { Operation, Shape, all_paths, perform, random_operation }
 
 const shape = Shape.cramped
 

@@ -5,7 +5,7 @@ import ../device { Device, MemoryDisk, block_size }
 import ../filesystem { FileSystem }
 import ../inodes { Inode, Owner }
 import ../violation { Violation }
-import ./full_check { check_whole_volume }
+import ./helpers/full_check { check_whole_volume }
 
 const block_count = 16_500
 const inode_count = 8400

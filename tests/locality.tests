@@ -5,7 +5,7 @@ import ../device { Device, MemoryDisk, block_size, zero_block }
 import ../filesystem { FileSystem }
 import ../fs/contents
 import ../inodes { Owner }
-import ./sample { set_pointer }
+import ./helpers/sample { set_pointer }
 
 with Device = MemoryDisk.new(100_000)
 

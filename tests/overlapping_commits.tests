@@ -6,9 +6,9 @@ import tasks
 
 import ../device { Block, BlockNumber, Device, DiskError, MemoryDisk, Transaction, zero_block }
 import ../filesystem { FileSystem }
-import ./full_check { check_whole_volume }
-import ./sample { block_count, inode_count, sample_volume }
-import ./workload { perform_random }
+import ./helpers/full_check { check_whole_volume }
+import ./helpers/sample { block_count, inode_count, sample_volume }
+import ./helpers/workload { perform_random }
 
 with Device = MemoryDisk.new(block_count)
 

@@ -7,8 +7,8 @@ import ../journal_error { JournalError }
 import ../layout { LayoutError }
 import ../plain_disk { PlainDisk }
 import ../simulated_disk { Fault, SimulatedDisk }
-import ./journaled { cut, disk_with, inode_count, is_confirmed, reopened_files, room }
-import ./workload { Operation, perform }
+import ./helpers/journaled { cut, disk_with, inode_count, is_confirmed, reopened_files, room }
+import ./helpers/workload { Operation, perform }
 
 // A disk after some work that was stopped, and how many of the work's commits were confirmed.
 pub data Stopped { disk: SimulatedDisk, confirmed: Int }

@@ -10,8 +10,8 @@ import ../draft { Draft }
 import ../filesystem { FileSystem }
 import ../inodes { Owner, decode_owner }
 import ../layout { InodeNumber, Table, owner_size }
-import ./bugs { find_targets, plant_bug }
-import ./workload { Shape, all_paths, perform, perform_random, random_operation, scatter }
+import ./helpers/bugs { find_targets, plant_bug }
+import ./helpers/workload { Shape, all_paths, perform, perform_random, random_operation, scatter }
 
 // Lists the reads that pass through it. `Device.read.calls` would keep every block, which is slow.
 type Recorder { reads: List<BlockNumber> = [] }

@@ -5,8 +5,8 @@ import random
 import ../device { Device, MemoryDisk, Transaction, block_size }
 import ../file_error { FileError }
 import ../filesystem { FileSystem }
-import ./journaled { add_file }
-import ./workload { Shape, all_paths, perform, random_operation }
+import ./helpers/journaled { add_file }
+import ./helpers/workload { Shape, all_paths, perform, random_operation }
 
 with Device = MemoryDisk.new(1000)
 

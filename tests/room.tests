@@ -6,8 +6,8 @@ import ../filesystem { FileSystem }
 import ../journal
 import ../plain_disk { PlainDisk }
 import ../simulated_disk { SimulatedDisk }
-import ./full_check { check_whole_volume }
-import ./journaled { add_file, disk_size, formatted_disk, inode_count, journal_size, room }
+import ./helpers/full_check { check_whole_volume }
+import ./helpers/journaled { add_file, disk_size, formatted_disk, inode_count, journal_size, room }
 
 with PlainDisk = formatted_disk()
 

@@ -7,7 +7,7 @@ import ../device { Block, BlockNumber, Device, DiskError }
 import ../filesystem { FileSystem }
 import ../journal
 import ../plain_disk { PlainDisk }
-import ./journaled { disk_with }
+import ./helpers/journaled { disk_with }
 
 with PlainDisk = disk_with("/log", "............")
 

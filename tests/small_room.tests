@@ -2,8 +2,8 @@
 
 import ../device { Device, DiskError, MemoryDisk, Transaction }
 import ../filesystem
-import ./full_check { check_whole_volume }
-import ./sample { block_count, inode_count, sample_volume }
+import ./helpers/full_check { check_whole_volume }
+import ./helpers/sample { block_count, inode_count, sample_volume }
 
 with Device = MemoryDisk.new(block_count)
 

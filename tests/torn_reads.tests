@@ -8,8 +8,8 @@ import ../file_error { FileError }
 import ../filesystem { FileSystem }
 import ../inodes { Inode, Owner }
 import ../layout { read_commit_count }
-import ./full_check { check_whole_volume }
-import ./workload { Operation, Shape, all_paths, perform, perform_random, random_operation }
+import ./helpers/full_check { check_whole_volume }
+import ./helpers/workload { Operation, Shape, all_paths, perform, perform_random, random_operation }
 
 const shape = Shape.cramped
 

@@ -6,8 +6,8 @@ import tasks
 
 import ../device { Device, DiskError, Transaction }
 import ../filesystem { FileSystem }
-import ./full_check { check_whole_volume }
-import ./journaled { add_file }
+import ./helpers/full_check { check_whole_volume }
+import ./helpers/journaled { add_file }
 import ./overlapping_commits { SharedDisk }
 
 with Device = SharedDisk { size: 1000 }, Committing = semaphore.Semaphore.new(1)

@@ -2,9 +2,9 @@
 
 import ../device { Device, MemoryDisk, block_size, read_block, zero_block }
 import ../filesystem { FileSystem }
-import ./full_check { check_whole_volume }
-import ./journaled { add_file }
-import ./sample
+import ./helpers/full_check { check_whole_volume }
+import ./helpers/journaled { add_file }
+import ./helpers/sample
 
 with Device = MemoryDisk.new(1000)
 

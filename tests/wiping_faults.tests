@@ -3,8 +3,8 @@
 import ../device { Device, DiskError, MemoryDisk, Transaction, block_size }
 import ../filesystem { FileSystem }
 import ./failing_device { Failing }
-import ./full_check { check_whole_volume }
-import ./journaled { add_file }
+import ./helpers/full_check { check_whole_volume }
+import ./helpers/journaled { add_file }
 
 with Device = MemoryDisk.new(1000)
 

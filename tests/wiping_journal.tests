@@ -5,7 +5,9 @@ import ../filesystem { FileSystem }
 import ../journal
 import ../plain_disk { PlainDisk }
 import ../simulated_disk { Fault }
-import ./journaled { add_file, cut, disk_size, formatted_disk, is_confirmed, reopened_files }
+import ./helpers/journaled {
+  add_file, cut, disk_size, formatted_disk, is_confirmed, reopened_files,
+}
 
 with PlainDisk = formatted_disk()
 

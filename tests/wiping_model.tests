@@ -7,10 +7,10 @@ import ../filesystem
 import ../journal
 import ../plain_disk { PlainDisk }
 import ../simulated_disk { SimulatedDisk }
-import ./bugs { find_targets, plant_bug }
-import ./full_check { walk_whole_volume }
-import ./journaled { journal_size, room }
-import ./workload { Shape, perform_random }
+import ./helpers/bugs { find_targets, plant_bug }
+import ./helpers/full_check { walk_whole_volume }
+import ./helpers/journaled { journal_size, room }
+import ./helpers/workload { Shape, perform_random }
 
 fn blocks_in_use(shape: Shape) -> Set<Int> {
   Set.of(walk_whole_volume(shape.block_count, shape.inode_count).pointers.values())

@@ -8,7 +8,7 @@ import ../filesystem
 import ../journal
 import ../layout { read_commit_count }
 import ../plain_disk { PlainDisk }
-import ./journaled { add_file, disk_with }
+import ./helpers/journaled { add_file, disk_with }
 import ./shared_journal { Slow }
 
 // Has another mount save a file just ahead of the read that has this many others before it.

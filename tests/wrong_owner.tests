@@ -8,9 +8,9 @@ import ../draft { Draft }
 import ../file_error { FileError }
 import ../filesystem { FileSystem }
 import ../inodes { Owner }
-import ./bugs { find_targets, redirect }
-import ./journaled { add_file }
-import ./workload { Shape, perform_random }
+import ./helpers/bugs { find_targets, redirect }
+import ./helpers/journaled { add_file }
+import ./helpers/workload { Shape, perform_random }
 
 // /a is file 2, and has handed all of its blocks to /b.
 fn exchanging(blocks: Int) -> FileSystem {

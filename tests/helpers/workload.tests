@@ -2,10 +2,10 @@
 
 import random { Rng }
 
-import ../device { block_size }
-import ../draft { Draft }
-import ../file_error { FileError }
-import ../filesystem { FileSystem }
+import ../../device { block_size }
+import ../../draft { Draft }
+import ../../file_error { FileError }
+import ../../filesystem { FileSystem }
 
 // A cramped volume fills up, so its blocks and inodes get reused. A wide one's tables each take
 // several blocks.

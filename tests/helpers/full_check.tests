@@ -1,7 +1,7 @@
 // The plain version of the guard: it walks a whole volume from its root, rebuilds what the tables
 // should hold, and compares. It reads raw bytes and shares no code with the package, on purpose.
 
-import ../device { read_block }
+import ../../device { read_block }
 
 pub data Broken { why: Text }
 

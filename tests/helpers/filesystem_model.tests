@@ -1,11 +1,7 @@
-// Compares the file system with a plain map of paths.
+// The plain version of the file system: a map of paths.
 
-import random
-
-import ../device { Device, MemoryDisk }
-import ../filesystem { FileSystem }
-import ./full_check { check_whole_volume }
-import ./workload { Operation, Shape, all_paths, perform, random_operation }
+import ../../filesystem { FileSystem }
+import ./workload { Operation, all_paths }
 
 // A file is its size and the writes that made it, the latest last.
 pub data File { size: Int = 0, writes: List<(Int, List<u8>)> = [] }
@@ -95,24 +91,5 @@ pub fn expect_same(volume: FileSystem, model: Model) {
     for (offset, _) in file.writes {
       expect volume.read(path, offset, 3000) == file.read(offset, 3000)
     }
-  }
-}
-
-test "the file system agrees with a map of paths, and leaves its volume consistent" (seed: u32)
-    with Device = MemoryDisk.new(Shape.cramped.block_count) {
-  set_time_limit(120s)
-  filesystem.format(Shape.cramped.inode_count)
-  var rng = random.new(seed), volume = filesystem.mount(), model = Model {}
-  for _ in 0..10 {
-    for _ in 0..8 {
-      operation = random_operation(edit rng, all_paths(volume))
-      problem = perform(edit volume, operation)
-      if problem == :no_blocks or problem == :no_inodes { continue }
-      expect model.apply(operation) == (problem is none)
-    }
-
-    volume.commit()
-    check_whole_volume(Shape.cramped.block_count, Shape.cramped.inode_count)
-    expect_same(volume, model)
   }
 }

@@ -2,11 +2,11 @@
 
 import random { Rng }
 
-import ../device { Device, DiskError, block_size }
-import ../filesystem { FileSystem }
-import ../journal
-import ../plain_disk { PlainDisk }
-import ../simulated_disk { Fate, SimulatedDisk }
+import ../../device { Device, DiskError, block_size }
+import ../../filesystem { FileSystem }
+import ../../journal
+import ../../plain_disk { PlainDisk }
+import ../../simulated_disk { Fate, SimulatedDisk }
 import ./full_check { check_whole_volume }
 
 pub const disk_size = 1100

@@ -1,8 +1,8 @@
 // A small volume for tests to plant bugs in.
 
-import ../commitguard { Refused }
-import ../device { Device, block_size }
-import ../filesystem { FileSystem }
+import ../../commitguard { Refused }
+import ../../device { Device, block_size }
+import ../../filesystem { FileSystem }
 import ./full_check { check_whole_volume }
 
 pub const block_count = 200

@@ -3,13 +3,13 @@
 
 import random { Rng }
 
-import ../device { block_size, zero_block }
-import ../directories { Entry, buckets_for, with_entry }
-import ../draft { Draft }
-import ../fs/contents
-import ../fs/names
-import ../inodes { Inode, Kind, Owner }
-import ../layout { Table }
+import ../../device { block_size, zero_block }
+import ../../directories { Entry, buckets_for, with_entry }
+import ../../draft { Draft }
+import ../../fs/contents
+import ../../fs/names
+import ../../inodes { Inode, Kind, Owner }
+import ../../layout { Table }
 import ./workload { near_an_edge, random_name }
 
 // What's on the volume before any bug, for the bugs to choose from.
