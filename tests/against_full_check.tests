@@ -7,25 +7,11 @@ import ../commitguard { Guard, Refused }
 import ../device { Device, DiskError, MemoryDisk, Transaction, read_block }
 import ../filesystem { FileSystem }
 import ./helpers/bugs { find_targets, plant_bug }
+import ./helpers/devices { Preview }
 import ./helpers/full_check {
   Broken, Name, Position, Structure, check_whole_volume, walk_whole_volume,
 }
 import ./helpers/workload { Shape, perform_random }
-
-// Shows the disk as a transaction would leave it.
-type Preview { transaction: Transaction }
-
-Preview is Device {
-  forward block_count, commit
-
-  fn read(self, number: u32) -> Device.read {
-    if @transaction.blocks.get(number) is some(written) {
-      :ok(written)
-    } else {
-      Device.read(number)
-    }
-  }
-}
 
 // What the whole-volume check would find wrong after this transaction.
 fn harm(shape: Shape, transaction: Transaction) -> Text? {

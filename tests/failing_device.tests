@@ -1,30 +1,14 @@
 // A device that fails once, at each point of an operation, a check or a format in turn.
 
-import ../device { BlockNumber, Device, DiskError, MemoryDisk, Transaction, block_size }
+import ../device { Device, DiskError, MemoryDisk, block_size }
 import ../filesystem
 import ../layout { LayoutError }
+import ./helpers/devices { Failing }
 import ./helpers/full_check { check_whole_volume }
 import ./helpers/sample { block_count, inode_count, sample_volume }
 import ./helpers/workload { Operation, perform }
 
 with Device = MemoryDisk.new(block_count)
-
-// Fails the read or the commit that has this many others before it.
-pub data Failing { reads_before: Int = -1, commits_before: Int = -1 }
-
-pub Failing is Device {
-  forward block_count
-
-  fn read(edit self, number: BlockNumber) -> Device.read {
-    @reads_before -= 1
-    if @reads_before == -1 { :failed } else { Device.read(number) }
-  }
-
-  fn commit(edit self, transaction: Transaction) -> Device.commit {
-    @commits_before -= 1
-    if @commits_before == -1 { :failed } else { Device.commit(transaction) }
-  }
-}
 
 const operations: List<Operation> = [
   :create_file("/docs/inner/c"),

@@ -1,13 +1,13 @@
 // Several mounts of one device.
 
 import ../commitguard { Guard, Refused }
-import ../device { Device, DiskError, MemoryDisk, Transaction, block_size, read_block, zero_block }
+import ../device { Device, DiskError, MemoryDisk, Transaction, block_size, zero_block }
 import ../file_error { FileError }
 import ../filesystem { FileSystem }
 import ../inodes { Inode, Owner }
 import ../layout { read_commit_count }
 import ../reads { Reads }
-import ./failing_device { Failing }
+import ./helpers/devices { Failing }
 
 with Device = MemoryDisk.new(1000)
 

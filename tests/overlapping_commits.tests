@@ -4,31 +4,14 @@ import random
 import semaphore
 import tasks
 
-import ../device { Block, BlockNumber, Device, DiskError, MemoryDisk, Transaction, zero_block }
+import ../device { BlockNumber, Device, DiskError, MemoryDisk, Transaction }
 import ../filesystem { FileSystem }
+import ./helpers/devices { Overtaking, SharedDisk }
 import ./helpers/full_check { check_whole_volume }
 import ./helpers/sample { block_count, inode_count, sample_volume }
 import ./helpers/workload { perform_random }
 
 with Device = MemoryDisk.new(block_count)
-
-// Has a rival mount commit just ahead of the read that has this many others before it.
-unique type Overtaking { rival: FileSystem, reads_before: Int }
-
-fn Overtaking.has_committed(self) -> Bool { @reads_before < 0 }
-
-Overtaking is Device {
-  forward block_count, commit
-
-  fn read(edit self, number: BlockNumber) -> Device.read {
-    @reads_before -= 1
-    if @reads_before == -1 {
-      @rival.commit() catch problem { panic("{problem}") }
-    }
-
-    Device.read(number)
-  }
-}
 
 test "a commit that's overtaken at any read is out of date, and stores nothing" (seed: u32) {
   set_time_limit(120s)
@@ -71,18 +54,6 @@ test "a first edit that's overtaken at any read is out of date, or else sees the
   }
 
   expect volume.read("/a", 0, 5) == (if is_stored { "AABBt" } else { "AArst" }).bytes
-}
-
-pub shared type SharedDisk { pub size: u32, pub blocks: Map<BlockNumber, Block> = Map() }
-
-pub SharedDisk is Device {
-  fn block_count(self) -> u32 { @size }
-  fn read(self, number: BlockNumber) -> Device.read { :ok(@blocks.get(number) else zero_block) }
-
-  fn commit(edit self, transaction: Transaction) -> Device.commit {
-    for number, contents in transaction.blocks { @blocks[number] = contents }
-    :done
-  }
 }
 
 // Lets other tasks run before each read and commit.

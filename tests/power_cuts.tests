@@ -8,7 +8,7 @@ import ../layout { LayoutError }
 import ../plain_disk { PlainDisk }
 import ../simulated_disk { Fault, SimulatedDisk }
 import ./helpers/journaled { cut, disk_with, inode_count, is_confirmed, reopened_files, room }
-import ./helpers/workload { Operation, perform }
+import ./helpers/workload { Operation, new_file, perform }
 
 // A disk after some work that was stopped, and how many of the work's commits were confirmed.
 pub data Stopped { disk: SimulatedDisk, confirmed: Int }
@@ -46,10 +46,6 @@ pub fn commit_each(edit disk: SimulatedDisk, transactions: [List<Operation>]) ->
   }
 
   transactions.size
-}
-
-fn new_file(path: Str, contents: Str) -> List<Operation> {
-  [:create_file(path), :write(path, 0, contents.bytes)]
 }
 
 // Removes /old, and gives its block to /new.

@@ -2,13 +2,14 @@
 
 import random { Rng }
 
-import ../device { Block, BlockNumber, Device, DiskError, Transaction, read_block }
+import ../device { Block, BlockNumber, Device, DiskError, read_block }
 import ../filesystem
 import ../journal
 import ../journal_error { JournalError }
 import ../layout { Layout, read_commit_count }
 import ../plain_disk { PlainDisk }
 import ../simulated_disk { Fault, SimulatedDisk }
+import ./helpers/devices { Preview }
 import ./helpers/full_check { walk_whole_volume }
 import ./helpers/journaled { journal_size, random_fate, room }
 import ./helpers/workload { Shape, perform_random }
@@ -25,17 +26,6 @@ fn contents(shape: Shape) -> Contents {
   Map.of(numbers, number => (u32(number), read_block(u32(number))))
 }
 
-// The device as a transaction would leave it.
-type Overlaid { transaction: Transaction }
-
-Overlaid is Device {
-  forward block_count, commit
-
-  fn read(self, number: BlockNumber) -> Device.read {
-    if @transaction.blocks.get(number) is some(block) { :ok(block) } else { Device.read(number) }
-  }
-}
-
 // Tries to commit some operations, and returns what the volume may hold afterward.
 fn attempt_commit(edit rng: Rng, shape: Shape) -> List<Contents> {
   before = contents(shape)
@@ -45,7 +35,7 @@ fn attempt_commit(edit rng: Rng, shape: Shape) -> List<Contents> {
   if transaction.blocks.is_empty() { return [before] }
   transaction.write(0, volume.draft.layout.superblock(read_commit_count() + 1))
   needed = transaction.blocks.count((number, _) => before.has(number))
-  after = with Device = Overlaid { transaction } { contents(shape) }
+  after = with Device = Preview { transaction } { contents(shape) }
 
   (steps, flushes) = (PlainDisk.steps(), PlainDisk.flushes)
   if needed > room {

@@ -2,21 +2,11 @@
 
 import ../device { Device, DiskError, MemoryDisk, Transaction }
 import ../filesystem
+import ./helpers/devices { Small }
 import ./helpers/full_check { check_whole_volume }
 import ./helpers/sample { block_count, inode_count, sample_volume }
 
 with Device = MemoryDisk.new(block_count)
-
-type Small { room: Size }
-
-Small is Device {
-  forward block_count, read
-
-  fn commit(self, transaction: Transaction) -> Device.commit {
-    needed = transaction.blocks.size
-    if needed > @room { :no_room(needed, @room) } else { Device.commit(transaction) }
-  }
-}
 
 test "a commit that has no room says so in plain digits, and drops its operations" {
   var volume = sample_volume()

@@ -6,9 +6,9 @@ import tasks
 
 import ../device { Device, DiskError, Transaction }
 import ../filesystem { FileSystem }
+import ./helpers/devices { SharedDisk }
 import ./helpers/full_check { check_whole_volume }
 import ./helpers/journaled { add_file }
-import ./overlapping_commits { SharedDisk }
 
 with Device = SharedDisk { size: 1000 }, Committing = semaphore.Semaphore.new(1)
 

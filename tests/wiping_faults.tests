@@ -2,7 +2,7 @@
 
 import ../device { Device, DiskError, MemoryDisk, Transaction, block_size }
 import ../filesystem { FileSystem }
-import ./failing_device { Failing }
+import ./helpers/devices { Failing, Small }
 import ./helpers/full_check { check_whole_volume }
 import ./helpers/journaled { add_file }
 
@@ -24,18 +24,6 @@ fn blocks_left() -> Int {
 fn is_removed() -> Bool {
   check_whole_volume(1000, 100)
   filesystem.mount().list("/").is_empty()
-}
-
-// Takes room for free blocks too, and has some overhead.
-type Small { room: Size, overhead: Size }
-
-Small is Device {
-  forward block_count, read
-
-  fn commit(self, transaction: Transaction) -> Device.commit {
-    needed = transaction.blocks.size + @overhead
-    if needed > @room { :no_room(needed, @room) } else { Device.commit(transaction) }
-  }
 }
 
 test "a device that has just enough room for an ordinary commit has enough to wipe" {

@@ -3,35 +3,15 @@
 import semaphore
 import tasks
 
-import ../device { BlockNumber, Device, DiskError, MemoryDisk, block_size, read_block, zero_block }
+import ../device { Device, DiskError, MemoryDisk, block_size, read_block, zero_block }
 import ../filesystem
 import ../journal
 import ../layout { read_commit_count }
 import ../plain_disk { PlainDisk }
+import ./helpers/devices { Overtaking }
 import ./helpers/journaled { add_file, disk_with }
+import ./helpers/workload { new_file }
 import ./shared_journal { Slow }
-
-// Has another mount save a file just ahead of the read that has this many others before it.
-type Overtaking { reads_before: Int }
-
-Overtaking is Device {
-  forward block_count, commit
-
-  fn read(edit self, number: BlockNumber) -> Device.read {
-    @reads_before -= 1
-    if @reads_before == -1 {
-      save_rival() catch problem { panic("{problem}") }
-    }
-
-    Device.read(number)
-  }
-}
-
-fn save_rival() {
-  var rival = filesystem.mount()
-  add_file(edit rival, "/rival", "rival")
-  rival.commit()
-}
 
 test "a wiping commit that's overtaken at any read never wipes the other's file" {
   var outcomes = Set<(Text, Text)>()
@@ -42,7 +22,9 @@ test "a wiping commit that's overtaken at any read never wipes the other's file"
       add_file(edit volume, "/old", "old")
       volume.commit()
       volume.remove("/old")
-      with Device = Overtaking { reads_before } { volume.commit() } catch DiskError(problem) {
+      operations = new_file("/rival", "rival")
+      var overtaking = Overtaking { rival: filesystem.mount(), reads_before, operations }
+      with Device = edit overtaking { volume.commit() } catch DiskError(problem) {
         expect volume.read("/rival", 0, 9) == "rival".bytes
         outcomes.add(("{problem}", volume.list("/").map(entry => entry.name).join(" ")))
         continue

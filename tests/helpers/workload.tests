@@ -29,6 +29,10 @@ pub type Operation =
   | write(Text, Size, List<u8>)
   | resize(Text, Size)
 
+pub fn new_file(path: Str, contents: Str) -> List<Operation> {
+  [:create_file(path), :write(path, 0, contents.bytes)]
+}
+
 // Every path on a volume, files apart from directories. The root is "".
 pub data Paths { files: List<Text> = [], directories: List<Text> = [""] }
 
