@@ -4,9 +4,9 @@ import ./device { Device, DiskError }
 import ./filesystem
 import ./journal
 import ./journal_error { JournalError }
-import ./tests/helpers/full_check { check_whole_volume }
-import ./tests/helpers/journaled { add_file, disk_size, inode_count, journal_size, room }
-import ./tests/power_cuts { expect_old_or_new, replacing }
+import ./tests/helpers/journaled { disk_size, inode_count, recovered_files, room }
+import ./tests/helpers/stopping { expect_old_or_new, replacing }
+import ./tests/helpers/volumes { mount_with }
 import ./tests/helpers/workload { perform }
 
 with Fs, Disk, FileInfo, FileControl = FakeDisk.new()
@@ -23,27 +23,19 @@ fn save_image_with(path: Str, contents: Str) {
     journal.prepare(room)
     with Device = journal.open() {
       filesystem.format(inode_count)
-      var volume = filesystem.mount()
-      add_file(edit volume, path, contents)
-      volume.commit()
+      _ = mount_with(path, contents)
     }
   }
 }
 
-fn stored_files() -> Text {
-  with PlainDisk = reopened(), Device = journal.open() {
-    check_whole_volume(disk_size - journal_size, inode_count)
-    volume = filesystem.mount()
-    volume.list("/")
-      .map(file => "{file.name}={volume.read(file.name, 0, 99).utf8_lossy()}")
-      .join(" ")
-  }
+fn files_in_image() -> Text {
+  with PlainDisk = reopened() { recovered_files() }
 }
 
 test "a commit to an image is still there after a power cut" {
   save_image_with("/todo", "buy milk")
   Disk.restart(each(0..9))
-  expect stored_files() == "todo=buy milk"
+  expect files_in_image() == "todo=buy milk"
 }
 
 test "an image of zeros has no journal, and a bad room leaves it all zeros"
@@ -81,10 +73,10 @@ fn fail_a_commits_sync() {
 
 test "what an opening shows after a failed sync is still there after a power cut" {
   fail_a_commits_sync()
-  files = stored_files()
+  files = files_in_image()
   expect_old_or_new(files, 0)
   Disk.restart(each(0..9))
-  expect stored_files() == files
+  expect files_in_image() == files
 }
 
 // Fails the write that has this many others before it, and has the earlier ones reach the disk.
@@ -108,5 +100,5 @@ test "a recovery after a failed sync may be cut" {
   }
 
   Disk.restart(0)
-  expect_old_or_new(stored_files(), 0)
+  expect_old_or_new(files_in_image(), 0)
 }

@@ -7,7 +7,7 @@ import ../journal_error { JournalError }
 import ../plain_disk { PlainDisk }
 import ../simulated_disk { SimulatedDisk }
 import ./helpers/journaled { cut, disk_size, formatted_disk, journal_size, reopened_files, room }
-import ./power_cuts { expect_old_or_new, stop_replacing }
+import ./helpers/stopping { expect_old_or_new, stop_replacing }
 
 fn overwrite(number: BlockNumber, contents: Block) {
   plain_disk.write(number, contents)

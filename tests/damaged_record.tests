@@ -6,12 +6,12 @@ import ../device { Block, BlockNumber, Device }
 import ../filesystem
 import ../journal
 import ../journal/area { record_blocks }
-import ../journal_error { JournalError }
 import ../plain_disk { PlainDisk }
 import ../simulated_disk { Fate, Fault, SimulatedDisk }
 import ./helpers/journaled {
-  add_file, disk_size, formatted_disk, is_confirmed, random_fate, reopened_files,
+  disk_size, formatted_disk, is_confirmed, random_fate, reopened_files, try_to_open,
 }
+import ./helpers/volumes { add_file }
 
 fn disk_with_accounts() -> SimulatedDisk {
   var disk = formatted_disk()
@@ -40,10 +40,6 @@ fn damage(number: BlockNumber) {
   plain_disk.flush()
 }
 
-fn try_to_open() {
-  _ = journal.open() catch JournalError.disk_write_failed(_) | JournalError.disk_flush_failed {}
-}
-
 // An opening that recovers the transfer has no more writes and flushes than this.
 const opening_steps = 12
 
@@ -58,13 +54,13 @@ test "an opening that fails and then one that's cut don't lose a commit with one
   start.restart(_ => :kept)
   with PlainDisk = edit start { damage(record_blocks[each(0, 1)]) }
   start.fail_step(each(0..opening_steps), each(Fault.failure, Fault.late_failure))
-  with PlainDisk = edit start { try_to_open() }
+  with PlainDisk = edit start { _ = try_to_open() }
 
   fates: [Fate; 3] = [:kept, :lost, :garbled]
   for steps_before in 0..opening_steps {
     var stopped = copy start
     stopped.fail_step(steps_before, :power_cut)
-    with PlainDisk = edit stopped { try_to_open() }
+    with PlainDisk = edit stopped { _ = try_to_open() }
 
     // Each record's writes have their own fate, and so do the volume's.
     for choice in 0..27 {
@@ -131,7 +127,7 @@ test "with one record damaged, any run of failed and cut openings leaves all or 
     for _ in 0..rng.below(7) {
       steps_before = rng.below(if rng.chance(0.6) { 4 } else { opening_steps })
       cached.disk.fail_step(steps_before, Fault.all[rng.below(3)])
-      with PlainDisk = edit cached { try_to_open() }
+      with PlainDisk = edit cached { _ = try_to_open() }
       cached.settle(edit rng)
     }
 

@@ -9,7 +9,7 @@ import ../journal
 import ../plain_disk { PlainDisk }
 import ../simulated_disk { Fault }
 import ./helpers/journaled { disk_with, reopened_files }
-import ./power_cuts { commit_each, expect_old_or_new, replacing }
+import ./helpers/stopping { commit_each, expect_old_or_new, replacing }
 import ./helpers/workload { perform }
 
 // Eight blocks of log, seven of the device, two records twice, and four flushes.

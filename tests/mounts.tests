@@ -8,25 +8,13 @@ import ../inodes { Inode, Owner }
 import ../layout { read_commit_count }
 import ../reads { Reads }
 import ./helpers/devices { Failing }
+import ./helpers/volumes { add_file, out_of_date, stored_files }
 
 with Device = MemoryDisk.new(1000)
-
-pub const out_of_date = "the volume has changed since these operations began"
 
 fn two_mounts() -> (FileSystem, FileSystem) {
   filesystem.format(100)
   (filesystem.mount(), filesystem.mount())
-}
-
-fn add_file(edit volume: FileSystem, path: Str, contents: Str) {
-  volume.create_file(path)
-  volume.write(path, 0, contents)
-}
-
-// What a new mount finds in the root, as "name=contents".
-fn stored_files() -> List<Text> {
-  volume = filesystem.mount()
-  volume.list("/").map(entry => "{entry.name}={volume.read(entry.name, 0, 99).utf8_lossy()}")
 }
 
 // A check fails and keeps the transaction. Then a commit fails, drops it, and stores nothing.

@@ -7,55 +7,11 @@ import ../journal_error { JournalError }
 import ../layout { LayoutError }
 import ../plain_disk { PlainDisk }
 import ../simulated_disk { Fault, SimulatedDisk }
-import ./helpers/journaled { cut, disk_with, inode_count, is_confirmed, reopened_files, room }
+import ./helpers/journaled { cut, disk_with, inode_count, reopened_files, room, try_to_open }
+import ./helpers/stopping {
+  commit_each, expect_old_or_new, replacing, stop_everywhere, stop_replacing,
+}
 import ./helpers/workload { Operation, new_file, perform }
-
-// A disk after some work that was stopped, and how many of the work's commits were confirmed.
-pub data Stopped { disk: SimulatedDisk, confirmed: Int }
-
-// Runs the work once with the fault at each of its steps, and then once with none.
-fn stop_everywhere<E>(
-  start: SimulatedDisk,
-  fault: Fault,
-  work: fn(edit SimulatedDisk) -> Int fails E,
-) -> List<Stopped> {
-  var finished = copy start, runs = List<Stopped>()
-  all_confirmed = work(edit finished)
-  for steps_before in 0..finished.steps() - start.steps() {
-    var disk = copy start
-    disk.fail_step(steps_before, fault)
-    confirmed = work(edit disk)
-    runs.push(Stopped { disk, confirmed })
-  }
-
-  runs.push(Stopped { disk: finished, confirmed: all_confirmed })
-  runs
-}
-
-// Opening a disk takes steps too, so a fault may strike there first.
-pub fn commit_each(edit disk: SimulatedDisk, transactions: [List<Operation>]) -> Int {
-  with PlainDisk = edit disk {
-    opened = journal.open() catch JournalError(_) { return 0 }
-    with Device = take opened {
-      var volume = filesystem.mount()
-      for confirmed, operations in transactions {
-        for operation in operations { expect perform(edit volume, operation) is none }
-        if not is_confirmed(edit volume) { return confirmed }
-      }
-    }
-  }
-
-  transactions.size
-}
-
-// Removes /old, and gives its block to /new.
-pub fn replacing() -> List<Operation> { [Operation.remove("/old")] + new_file("/new", "new") }
-
-pub fn stop_replacing(fault: Fault) -> List<Stopped> {
-  stop_everywhere(disk_with("/old", "old"), fault, (edit disk) => commit_each(edit disk, [
-    replacing(),
-  ]))
-}
 
 test "the new file does take the old one's block" with PlainDisk = disk_with("/old", "old") {
   with Device = journal.open() {
@@ -64,10 +20,6 @@ test "the new file does take the old one's block" with PlainDisk = disk_with("/o
     for operation in replacing() { _ = perform(edit volume, operation) }
     expect volume.stat("/new").1.pointers[0] == block
   }
-}
-
-pub fn expect_old_or_new(files: Str, confirmed: Int) {
-  expect files == "new=new" or (files == "old=old" and confirmed == 0)
 }
 
 test "a file that takes another's block is never seen under the old name" {
@@ -109,13 +61,8 @@ test "a block that's rewritten, freed and used again never goes back to older by
 }
 
 // Returns 1 if the opening finished.
-fn try_to_open(edit disk: SimulatedDisk) -> Int {
-  with PlainDisk = edit disk { _ = journal.open() } catch JournalError(problem) {
-    expect problem is :disk_write_failed(_) | :disk_flush_failed
-    return 0
-  }
-
-  1
+fn open_once(edit disk: SimulatedDisk) -> Int {
+  with PlainDisk = edit disk { Int(try_to_open()) }
 }
 
 test "a recovery may be cut too, after a power cut or a stop with the power on" {
@@ -125,7 +72,7 @@ test "a recovery may be cut too, after a power cut or a stop with the power on" 
   for run in stop_replacing(fault) {
     var start = copy run.disk
     if fault == :power_cut { cut(edit start, round) }
-    for recovery in stop_everywhere(start, :power_cut, try_to_open) {
+    for recovery in stop_everywhere(start, :power_cut, open_once) {
       var disk = copy recovery.disk
       cut(edit disk, round + Int(fault == :power_cut))
       files = reopened_files(edit disk)
@@ -146,7 +93,7 @@ test "a recovery may be cut again and again, though each cut garbles what it was
     cut(edit disk, 2)
     for _ in 0..4 {
       disk.fail_step(steps_before, :power_cut)
-      _ = try_to_open(edit disk)
+      _ = open_once(edit disk)
       disk.restart(_ => :garbled)
     }
 

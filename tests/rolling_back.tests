@@ -4,22 +4,14 @@ import random
 
 import ../device { Device, MemoryDisk, Transaction, block_size }
 import ../file_error { FileError }
-import ../filesystem { FileSystem }
-import ./helpers/journaled { add_file }
+import ../filesystem
+import ./helpers/volumes { volume_with }
 import ./helpers/workload { Shape, all_paths, perform, random_operation }
 
 with Device = MemoryDisk.new(1000)
 
-fn volume_with_keep() -> FileSystem {
-  filesystem.format(100)
-  var volume = filesystem.mount()
-  add_file(edit volume, "/a", "keep")
-  volume.commit()
-  volume
-}
-
 test "rolling back undoes every operation since the checkpoint, or else since the commit" {
-  var volume = volume_with_keep()
+  var volume = volume_with("/a", "keep")
   if each(true, false) { volume.draft.checkpoint() }
   volume.write("/a", 0, "XX")
   volume.write("/a", 2, "YY")
@@ -29,7 +21,7 @@ test "rolling back undoes every operation since the checkpoint, or else since th
 }
 
 test "an operation that fails undoes only itself, and leaves the checkpoint where it was" {
-  var volume = volume_with_keep()
+  var volume = volume_with("/a", "keep")
   volume.write("/a", 0, "K")
   volume.draft.checkpoint()
   volume.create_file("/b")
@@ -44,7 +36,7 @@ test "an operation that fails undoes only itself, and leaves the checkpoint wher
 }
 
 test "with no checkpoint, even a block that was put straight into the transaction is rolled back" {
-  var volume = volume_with_keep()
+  var volume = volume_with("/a", "keep")
   volume.draft.pending.write(volume.stat("/a").1.pointers[0], ['x'; block_size])
   volume.draft.roll_back()
   expect volume.draft.pending.blocks.is_empty()

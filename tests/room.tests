@@ -7,18 +7,14 @@ import ../journal
 import ../plain_disk { PlainDisk }
 import ../simulated_disk { SimulatedDisk }
 import ./helpers/full_check { check_whole_volume }
-import ./helpers/journaled { add_file, disk_size, formatted_disk, inode_count, journal_size, room }
+import ./helpers/journaled { disk_size, formatted_disk, inode_count, journal_size, room }
+import ./helpers/volumes { add_file, mount_with }
 
 with PlainDisk = formatted_disk()
 
 fn kibibytes(count: Size, byte: u8) -> List<u8> { List.filled(count * block_size, byte) }
 
-fn volume_with_big() -> FileSystem {
-  var volume = filesystem.mount()
-  add_file(edit volume, "/big", kibibytes(100, 'a'))
-  volume.commit()
-  volume
-}
+fn volume_with_big() -> FileSystem { mount_with("/big", kibibytes(100, 'a')) }
 
 test "a commit that just fits succeeds, and one block more changes nothing"
     with Device = journal.open() {

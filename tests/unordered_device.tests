@@ -8,7 +8,7 @@ import ../device { Device, DiskError, Transaction }
 import ../filesystem { FileSystem }
 import ./helpers/devices { SharedDisk }
 import ./helpers/full_check { check_whole_volume }
-import ./helpers/journaled { add_file }
+import ./helpers/volumes { volume_with }
 
 with Device = SharedDisk { size: 1000 }, Committing = semaphore.Semaphore.new(1)
 
@@ -45,17 +45,9 @@ fn commit_in_turn(edit volume: FileSystem) -> Bool {
   true
 }
 
-fn volume_with_dots() -> FileSystem {
-  filesystem.format(100)
-  var volume = filesystem.mount()
-  add_file(edit volume, "/f", "....")
-  volume.commit()
-  volume
-}
-
 test "a write that begins during another's commit doesn't undo it" {
   sim.set_max_delay(0ms)
-  volume = volume_with_dots()
+  volume = volume_with("/f", "....")
   delay = 1ms * each(5..=75)
   stored = with Device = Ascending {} {
     tasks.map_index(2, task => {
@@ -72,7 +64,7 @@ test "a write that begins during another's commit doesn't undo it" {
 
 test "a file that's created during another's commit doesn't take its place, and isn't refused" {
   sim.set_max_delay(0ms)
-  volume = volume_with_dots()
+  volume = volume_with("/f", "....")
   delay = 1ms * each(5..=75)
   stored = with Device = Ascending {} {
     tasks.map_index(2, task => {
@@ -91,7 +83,7 @@ test "a file that's created during another's commit doesn't take its place, and 
 
 test "a write that begins during a format is out of date, and isn't refused" {
   sim.set_max_delay(0ms)
-  volume = volume_with_dots()
+  volume = volume_with("/f", "....")
   delay = 5ms + 10ms * each(0..10)
   with Device = Ascending {} {
     stored = tasks.map_index(2, task => {

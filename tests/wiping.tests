@@ -3,8 +3,8 @@
 import ../device { Device, MemoryDisk, block_size, read_block, zero_block }
 import ../filesystem { FileSystem }
 import ./helpers/full_check { check_whole_volume }
-import ./helpers/journaled { add_file }
 import ./helpers/sample
+import ./helpers/volumes { add_file, volume_with }
 
 with Device = MemoryDisk.new(1000)
 
@@ -13,10 +13,8 @@ fn fresh_volume(wipes: Bool = true) -> FileSystem {
   filesystem.mount(wipes)
 }
 
-fn volume_with_secret(wipes: Bool = true) -> FileSystem {
-  var volume = fresh_volume(wipes)
-  add_file(edit volume, "/secret", "hunter2")
-  volume.commit()
+fn volume_with_secret() -> FileSystem {
+  volume = volume_with("/secret", "hunter2", wipes: true)
   expect read_block(19).starts_with("hunter2")
   volume
 }

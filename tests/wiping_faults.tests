@@ -4,15 +4,12 @@ import ../device { Device, DiskError, MemoryDisk, Transaction, block_size }
 import ../filesystem { FileSystem }
 import ./helpers/devices { Failing, Small }
 import ./helpers/full_check { check_whole_volume }
-import ./helpers/journaled { add_file }
+import ./helpers/volumes { volume_with }
 
 with Device = MemoryDisk.new(1000)
 
 fn removing_big() -> FileSystem {
-  filesystem.format(100)
-  var volume = filesystem.mount(wipes: true)
-  add_file(edit volume, "/big", "a".repeat(100 * block_size))
-  volume.commit()
+  var volume = volume_with("/big", "a".repeat(100 * block_size), wipes: true)
   volume.remove("/big")
   volume
 }

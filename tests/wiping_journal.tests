@@ -5,9 +5,8 @@ import ../filesystem { FileSystem }
 import ../journal
 import ../plain_disk { PlainDisk }
 import ../simulated_disk { Fault }
-import ./helpers/journaled {
-  add_file, cut, disk_size, formatted_disk, is_confirmed, reopened_files,
-}
+import ./helpers/journaled { cut, disk_size, formatted_disk, is_confirmed, reopened_files }
+import ./helpers/volumes { add_file, mount_with }
 
 with PlainDisk = formatted_disk()
 
@@ -19,9 +18,7 @@ fn image() -> List<Block> {
 fn blocks_of(byte: u8) -> Int { image().count(block => block == [byte; block_size]) }
 
 fn volume_with_big() -> FileSystem {
-  var volume = filesystem.mount(wipes: true)
-  add_file(edit volume, "/big", "a".repeat(100 * block_size))
-  volume.commit()
+  volume = mount_with("/big", "a".repeat(100 * block_size), wipes: true)
   expect blocks_of('a') == 100
   volume
 }

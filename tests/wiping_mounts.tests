@@ -9,7 +9,8 @@ import ../journal
 import ../layout { read_commit_count }
 import ../plain_disk { PlainDisk }
 import ./helpers/devices { Overtaking }
-import ./helpers/journaled { add_file, disk_with }
+import ./helpers/journaled { disk_with }
+import ./helpers/volumes { add_file, volume_with }
 import ./helpers/workload { new_file }
 import ./shared_journal { Slow }
 
@@ -17,10 +18,7 @@ test "a wiping commit that's overtaken at any read never wipes the other's file"
   var outcomes = Set<(Text, Text)>()
   for reads_before in 0..40 {
     with Device = MemoryDisk.new(1000) {
-      filesystem.format(100)
-      var volume = filesystem.mount(wipes: true)
-      add_file(edit volume, "/old", "old")
-      volume.commit()
+      var volume = volume_with("/old", "old", wipes: true)
       volume.remove("/old")
       operations = new_file("/rival", "rival")
       var overtaking = Overtaking { rival: filesystem.mount(), reads_before, operations }

@@ -3,21 +3,18 @@
 import random { Rng }
 
 import ../commitguard { Guard, Refused }
-import ../device { BlockNumber, Device, MemoryDisk, Transaction, block_size }
+import ../device { Device, MemoryDisk, Transaction, block_size }
 import ../draft { Draft }
 import ../file_error { FileError }
 import ../filesystem { FileSystem }
 import ../inodes { Owner }
 import ./helpers/bugs { find_targets, redirect }
-import ./helpers/journaled { add_file }
+import ./helpers/volumes { volume_with }
 import ./helpers/workload { Shape, perform_random }
 
 // /a is file 2, and has handed all of its blocks to /b.
 fn exchanging(blocks: Int) -> FileSystem {
-  filesystem.format(100)
-  var volume = filesystem.mount()
-  add_file(edit volume, "/a", List.filled(blocks * block_size, u8(1)))
-  volume.commit()
+  var volume = volume_with("/a", List.filled(blocks * block_size, u8(1)))
   volume.create_file("/b")
   volume.commit()
   volume.exchange("/a", "/b")

@@ -5,9 +5,11 @@ import random { Rng }
 import ../../device { Device, DiskError, block_size }
 import ../../filesystem { FileSystem }
 import ../../journal
+import ../../journal_error { JournalError }
 import ../../plain_disk { PlainDisk }
 import ../../simulated_disk { Fate, SimulatedDisk }
 import ./full_check { check_whole_volume }
+import ./volumes { mount_with, stored_files }
 
 pub const disk_size = 1100
 pub const room = 16
@@ -26,31 +28,23 @@ pub fn formatted_disk() -> SimulatedDisk {
   disk
 }
 
-pub fn add_file(edit volume: FileSystem, path: Str, contents: [u8]) {
-  volume.create_file(path)
-  volume.write(path, 0, contents)
-}
-
 // The same, with one file committed.
 pub fn disk_with(path: Str, contents: Str) -> SimulatedDisk {
   var disk = formatted_disk()
-  with PlainDisk = edit disk, Device = journal.open() {
-    var volume = filesystem.mount()
-    add_file(edit volume, path, contents)
-    volume.commit()
-  }
-
+  with PlainDisk = edit disk, Device = journal.open() { _ = mount_with(path, contents) }
   disk
 }
 
-// Opens the disk, expects a consistent volume, and returns its files as "name=contents".
-pub fn reopened_files(edit disk: SimulatedDisk) -> Text {
-  with PlainDisk = edit disk, Device = journal.open() {
+// Opens the disk that's provided, expects a consistent volume, and returns its files in one line.
+pub fn recovered_files() -> Text {
+  with Device = journal.open() {
     check_whole_volume(disk_size - journal_size, inode_count)
-    volume = filesystem.mount()
-    files = volume.list("/")
-    files.map(file => "{file.name}={volume.read(file.name, 0, 99).utf8_lossy()}").join(" ")
+    stored_files().join(" ")
   }
+}
+
+pub fn reopened_files(edit disk: SimulatedDisk) -> Text {
+  with PlainDisk = edit disk { recovered_files() }
 }
 
 pub fn random_fate(edit rng: Rng) -> Fate {
@@ -77,5 +71,14 @@ pub fn cut(edit disk: SimulatedDisk, round: Int) {
 // Commits, and returns whether that was confirmed.
 pub fn is_confirmed(edit volume: FileSystem) -> Bool {
   volume.commit() catch DiskError.commit_failed { return false }
+  true
+}
+
+// Opens the disk, and returns whether that finished. Only a write or a flush may stop it.
+pub fn try_to_open() -> Bool {
+  _ = journal.open() catch JournalError.disk_write_failed(_) | JournalError.disk_flush_failed {
+    return false
+  }
+
   true
 }
