@@ -3,25 +3,13 @@
 import semaphore
 import tasks
 
-import ../device { BlockNumber, Device, DiskError }
+import ../device { Device }
 import ../file_error { FileError }
 import ../filesystem
 import ../journal
 import ../plain_disk { PlainDisk }
+import ./helpers/concurrency { Committing, SlowDisk, commit_in_turn }
 import ./helpers/journaled { disk_with }
-
-type SlowReads {}
-
-SlowReads is PlainDisk {
-  forward block_count, write, flush
-
-  fn read(self, number: BlockNumber) -> PlainDisk.read {
-    _ = tasks.sleep(1ms)
-    PlainDisk.read(number)
-  }
-}
-
-shared port Committing = semaphore.Semaphore
 
 // Returns whether this worker got the job.
 fn claim_job(worker: Int, delay: Duration, renames: Bool) -> Bool {
@@ -33,17 +21,13 @@ fn claim_job(worker: Int, delay: Duration, renames: Bool) -> Bool {
     return false
   }
 
-  semaphore.with_permit(Committing, () => volume.commit()) catch DiskError.out_of_date {
-    return false
-  }
-
-  true
+  commit_in_turn(edit volume)
 }
 
 test "one of two workers gets a job, and the other carries on"
     with PlainDisk = disk_with("/job", ""), Committing = semaphore.Semaphore.new(1) {
   (delay, renames) = (1ms * each(0..=21), each(false, true))
-  with PlainDisk = SlowReads {}, Device = journal.open() {
+  with PlainDisk = SlowDisk { waits_on: :reads }, Device = journal.open() {
     claimed = tasks.map_index(2, worker => claim_job(worker, delay, renames))
     expect claimed.count(has_job => has_job) == 1
 

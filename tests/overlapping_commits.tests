@@ -4,8 +4,9 @@ import random
 import semaphore
 import tasks
 
-import ../device { BlockNumber, Device, DiskError, MemoryDisk, Transaction }
-import ../filesystem { FileSystem }
+import ../device { Device, DiskError, MemoryDisk }
+import ../filesystem
+import ./helpers/concurrency { Committing, SlowDevice, mark }
 import ./helpers/devices { Overtaking, SharedDisk }
 import ./helpers/full_check { check_whole_volume }
 import ./helpers/sample { block_count, inode_count, sample_volume }
@@ -56,38 +57,6 @@ test "a first edit that's overtaken at any read is out of date, or else sees the
   expect volume.read("/a", 0, 5) == (if is_stored { "AABBt" } else { "AArst" }).bytes
 }
 
-// Lets other tasks run before each read and commit.
-type Slow { delay: Duration }
-
-Slow is Device {
-  forward block_count
-
-  fn read(self, number: BlockNumber) -> Device.read {
-    _ = tasks.sleep(@delay)
-    Device.read(number)
-  }
-
-  fn commit(self, transaction: Transaction) -> Device.commit {
-    _ = tasks.sleep(@delay)
-    Device.commit(transaction)
-  }
-}
-
-// The device can't store on a condition, so commits take turns. Operations needn't.
-shared port Committing = semaphore.Semaphore
-
-// Sets one byte of /log, and tries again for as long as other commits get in first.
-fn mark(edit volume: FileSystem, offset: Size) {
-  loop {
-    volume.write("/log", offset, "x")
-    semaphore.with_permit(Committing, () => volume.commit()) catch DiskError.out_of_date {
-      continue
-    }
-
-    return
-  }
-}
-
 test "tasks that each have a mount lose none of their writes" (delays: [u8; 3])
     with Device = SharedDisk { size: block_count }, Committing = semaphore.Semaphore.new(1) {
   var volume = sample_volume()
@@ -95,7 +64,7 @@ test "tasks that each have a mount lose none of their writes" (delays: [u8; 3])
   volume.write("/log", 0, ".".repeat(12))
   volume.commit()
   _ = tasks.map_index(3, task => {
-    with Device = Slow { delay: 1ms * (1 + Int(delays[task]) % 4) } {
+    with Device = SlowDevice { delay: 1ms * (1 + Int(delays[task]) % 4) } {
       var own = filesystem.mount()
       for offset in task..12 by 3 { mark(edit own, offset) }
     }

@@ -3,49 +3,19 @@
 import semaphore
 import tasks
 
-import ../device { Block, BlockNumber, Device, DiskError }
-import ../filesystem { FileSystem }
+import ../device { Device, DiskError }
+import ../filesystem
 import ../journal
 import ../plain_disk { PlainDisk }
+import ./helpers/concurrency { Committing, SlowDisk, mark }
 import ./helpers/journaled { disk_with }
 
 with PlainDisk = disk_with("/log", "............")
 
-// Lets other tasks run before each write and flush.
-pub data Slow {}
-
-pub Slow is PlainDisk {
-  forward block_count, read
-
-  fn write(self, number: BlockNumber, contents: Block) -> PlainDisk.write {
-    _ = tasks.sleep(1ms)
-    PlainDisk.write(number, contents)
-  }
-
-  fn flush(self) -> PlainDisk.flush {
-    _ = tasks.sleep(1ms)
-    PlainDisk.flush()
-  }
-}
-
-shared port Committing = semaphore.Semaphore
-
-// Sets one byte of /log, and tries again for as long as other commits get in first.
-fn mark(edit volume: FileSystem, offset: Size) {
-  loop {
-    volume.write("/log", offset, "x")
-    semaphore.with_permit(Committing, () => volume.commit()) catch DiskError.out_of_date {
-      continue
-    }
-
-    return
-  }
-}
-
 test "tasks lose none of their writes, at whatever point of a commit the others begin"
     with Committing = semaphore.Semaphore.new(1) {
   delay = 500us + 1ms * each(0..20)
-  with PlainDisk = Slow {}, Device = journal.open() {
+  with PlainDisk = SlowDisk { waits_on: :writes }, Device = journal.open() {
     _ = tasks.map_index(3, task => {
       var volume = filesystem.mount()
       for offset in task..12 by 3 {
@@ -63,7 +33,7 @@ test "tasks lose none of their writes, at whatever point of a commit the others 
 
 test "one task's unconfirmed commit halts the journal for the others"
     with Committing = semaphore.Semaphore.new(1) {
-  with PlainDisk = Slow {}, Device = journal.open() {
+  with PlainDisk = SlowDisk { waits_on: :writes }, Device = journal.open() {
     PlainDisk.flush.answer_next(:failed)
     problems = tasks.map_index(3, task => {
       var volume = filesystem.mount()

@@ -4,8 +4,9 @@ import semaphore
 import sim
 import tasks
 
-import ../device { Device, DiskError, Transaction }
-import ../filesystem { FileSystem }
+import ../device { Device, Transaction }
+import ../filesystem
+import ./helpers/concurrency { Committing, commit_in_turn }
 import ./helpers/devices { SharedDisk }
 import ./helpers/full_check { check_whole_volume }
 import ./helpers/volumes { volume_with }
@@ -32,17 +33,6 @@ fn store_one(transaction: Transaction, number: u32) {
   var single = Transaction {}
   single.write(number, transaction.blocks[number])
   _ = Device.commit(single)
-}
-
-shared port Committing = semaphore.Semaphore
-
-// Returns whether the commit succeeded. It may only fail as out of date.
-fn commit_in_turn(edit volume: FileSystem) -> Bool {
-  semaphore.with_permit(Committing, () => volume.commit()) catch DiskError.out_of_date {
-    return false
-  }
-
-  true
 }
 
 test "a write that begins during another's commit doesn't undo it" {

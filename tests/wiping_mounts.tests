@@ -8,11 +8,11 @@ import ../filesystem
 import ../journal
 import ../layout { read_commit_count }
 import ../plain_disk { PlainDisk }
+import ./helpers/concurrency { Committing, SlowDisk, commit_in_turn }
 import ./helpers/devices { Overtaking }
 import ./helpers/journaled { disk_with }
 import ./helpers/volumes { add_file, volume_with }
 import ./helpers/workload { new_file }
-import ./shared_journal { Slow }
 
 test "a wiping commit that's overtaken at any read never wipes the other's file" {
   var outcomes = Set<(Text, Text)>()
@@ -38,12 +38,10 @@ test "a wiping commit that's overtaken at any read never wipes the other's file"
   ]
 }
 
-shared port Committing = semaphore.Semaphore
-
 test "tasks that lock around their commits keep their last files, and wipe the others"
     with PlainDisk = disk_with("/log", ""), Committing = semaphore.Semaphore.new(1) {
   delay = 500us + 3ms * each(0..20)
-  with PlainDisk = Slow {}, Device = journal.open() {
+  with PlainDisk = SlowDisk { waits_on: :writes }, Device = journal.open() {
     start = read_commit_count()
     _ = tasks.map_index(3, task => {
       var volume = filesystem.mount(wipes: true), round = 0
@@ -51,11 +49,7 @@ test "tasks that lock around their commits keep their last files, and wipe the o
         _ = tasks.sleep(delay * task)
         add_file(edit volume, "/new{task}", "{round}".repeat(2 * block_size))
         volume.rename("/new{task}", "/file{task}")
-        semaphore.with_permit(Committing, () => volume.commit()) catch DiskError.out_of_date {
-          continue
-        }
-
-        round += 1
+        if commit_in_turn(edit volume) { round += 1 }
       }
     })
 
