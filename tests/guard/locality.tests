@@ -1,11 +1,11 @@
 // What a check reads depends on the transaction, and not on how much is on the volume.
 
-import ../commitguard { Guard }
-import ../device { Device, MemoryDisk, block_size, zero_block }
-import ../filesystem { FileSystem }
-import ../fs/contents
-import ../inodes { Owner }
-import ./helpers/sample { set_pointer }
+import ../../commitguard { Guard }
+import ../../device { Device, MemoryDisk, block_size, zero_block }
+import ../../filesystem { FileSystem }
+import ../../fs/contents
+import ../../inodes { Owner }
+import ../helpers/sample { set_pointer }
 
 with Device = MemoryDisk.new(100_000)
 

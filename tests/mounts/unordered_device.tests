@@ -4,12 +4,12 @@ import semaphore
 import sim
 import tasks
 
-import ../device { Device, Transaction }
-import ../filesystem
-import ./helpers/concurrency { Committing, commit_in_turn }
-import ./helpers/devices { SharedDisk }
-import ./helpers/full_check { check_whole_volume }
-import ./helpers/volumes { volume_with }
+import ../../device { Device, Transaction }
+import ../../filesystem
+import ../helpers/concurrency { Committing, commit_in_turn }
+import ../helpers/devices { SharedDisk }
+import ../helpers/full_check { check_whole_volume }
+import ../helpers/volumes { volume_with }
 
 with Device = SharedDisk { size: 1000 }, Committing = semaphore.Semaphore.new(1)
 

@@ -3,16 +3,16 @@
 import semaphore
 import tasks
 
-import ../device { Device, DiskError, MemoryDisk, block_size, read_block, zero_block }
-import ../filesystem
-import ../journal
-import ../layout { read_commit_count }
-import ../plain_disk { PlainDisk }
-import ./helpers/concurrency { Committing, SlowDisk, commit_in_turn }
-import ./helpers/devices { Overtaking }
-import ./helpers/journaled { disk_with }
-import ./helpers/volumes { add_file, volume_with }
-import ./helpers/workload { new_file }
+import ../../device { Device, DiskError, MemoryDisk, block_size, read_block, zero_block }
+import ../../filesystem
+import ../../journal
+import ../../layout { read_commit_count }
+import ../../plain_disk { PlainDisk }
+import ../helpers/concurrency { Committing, SlowDisk, commit_in_turn }
+import ../helpers/devices { Overtaking }
+import ../helpers/journaled { disk_with }
+import ../helpers/volumes { add_file, volume_with }
+import ../helpers/workload { new_file }
 
 test "a wiping commit that's overtaken at any read never wipes the other's file" {
   var outcomes = Set<(Text, Text)>()

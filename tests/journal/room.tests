@@ -1,14 +1,14 @@
 // What takes room in a journal, and what happens to a commit that doesn't fit.
 
-import ../commitguard { Guard, Refused }
-import ../device { Device, DiskError, Transaction, block_size, read_block }
-import ../filesystem { FileSystem }
-import ../journal
-import ../plain_disk { PlainDisk }
-import ../simulated_disk { SimulatedDisk }
-import ./helpers/full_check { check_whole_volume }
-import ./helpers/journaled { disk_size, formatted_disk, inode_count, journal_size, room }
-import ./helpers/volumes { add_file, mount_with }
+import ../../commitguard { Guard, Refused }
+import ../../device { Device, DiskError, Transaction, block_size, read_block }
+import ../../filesystem { FileSystem }
+import ../../journal
+import ../../plain_disk { PlainDisk }
+import ../../simulated_disk { SimulatedDisk }
+import ../helpers/full_check { check_whole_volume }
+import ../helpers/journaled { disk_size, formatted_disk, inode_count, journal_size, room }
+import ../helpers/volumes { add_file, mount_with }
 
 with PlainDisk = formatted_disk()
 

@@ -3,13 +3,15 @@
 
 import random { Rng }
 
-import ../device { Block, BlockNumber, Device, DiskError, MemoryDisk, Transaction, read_block }
-import ../file_error { FileError }
-import ../filesystem { FileSystem }
-import ../inodes { Inode, Owner }
-import ../layout { read_commit_count }
-import ./helpers/full_check { check_whole_volume }
-import ./helpers/workload { Operation, Shape, all_paths, perform, perform_random, random_operation }
+import ../../device { Block, BlockNumber, Device, DiskError, MemoryDisk, Transaction, read_block }
+import ../../file_error { FileError }
+import ../../filesystem { FileSystem }
+import ../../inodes { Inode, Owner }
+import ../../layout { read_commit_count }
+import ../helpers/full_check { check_whole_volume }
+import ../helpers/workload {
+  Operation, Shape, all_paths, perform, perform_random, random_operation,
+}
 
 const shape = Shape.cramped
 

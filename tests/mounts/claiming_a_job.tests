@@ -3,13 +3,13 @@
 import semaphore
 import tasks
 
-import ../device { Device }
-import ../file_error { FileError }
-import ../filesystem
-import ../journal
-import ../plain_disk { PlainDisk }
-import ./helpers/concurrency { Committing, SlowDisk, commit_in_turn }
-import ./helpers/journaled { disk_with }
+import ../../device { Device }
+import ../../file_error { FileError }
+import ../../filesystem
+import ../../journal
+import ../../plain_disk { PlainDisk }
+import ../helpers/concurrency { Committing, SlowDisk, commit_in_turn }
+import ../helpers/journaled { disk_with }
 
 // Returns whether this worker got the job.
 fn claim_job(worker: Int, delay: Duration, renames: Bool) -> Bool {

@@ -2,17 +2,17 @@
 
 import random { Rng }
 
-import ../device { Block, BlockNumber, Device, DiskError, read_block }
-import ../filesystem
-import ../journal
-import ../journal_error { JournalError }
-import ../layout { Layout, read_commit_count }
-import ../plain_disk { PlainDisk }
-import ../simulated_disk { Fault, SimulatedDisk }
-import ./helpers/devices { Preview }
-import ./helpers/full_check { walk_whole_volume }
-import ./helpers/journaled { journal_size, random_fate, room }
-import ./helpers/workload { Shape, perform_random }
+import ../../device { Block, BlockNumber, Device, DiskError, read_block }
+import ../../filesystem
+import ../../journal
+import ../../journal_error { JournalError }
+import ../../layout { Layout, read_commit_count }
+import ../../plain_disk { PlainDisk }
+import ../../simulated_disk { Fault, SimulatedDisk }
+import ../helpers/devices { Preview }
+import ../helpers/full_check { walk_whole_volume }
+import ../helpers/journaled { journal_size, random_fate, room }
+import ../helpers/workload { Shape, perform_random }
 
 // The test provides one of the right size. This line gives the helpers its type.
 with PlainDisk = SimulatedDisk.new(0)

@@ -2,15 +2,15 @@
 
 import random { Rng }
 
-import ../device { Device, Transaction, read_block, zero_block }
-import ../filesystem
-import ../journal
-import ../plain_disk { PlainDisk }
-import ../simulated_disk { SimulatedDisk }
-import ./helpers/bugs { find_targets, plant_bug }
-import ./helpers/full_check { walk_whole_volume }
-import ./helpers/journaled { journal_size, room }
-import ./helpers/workload { Shape, perform_random }
+import ../../device { Device, Transaction, read_block, zero_block }
+import ../../filesystem
+import ../../journal
+import ../../plain_disk { PlainDisk }
+import ../../simulated_disk { SimulatedDisk }
+import ../helpers/bugs { find_targets, plant_bug }
+import ../helpers/full_check { walk_whole_volume }
+import ../helpers/journaled { journal_size, room }
+import ../helpers/workload { Shape, perform_random }
 
 fn blocks_in_use(shape: Shape) -> Set<Int> {
   Set.of(walk_whole_volume(shape.block_count, shape.inode_count).pointers.values())

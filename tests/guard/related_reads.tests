@@ -2,16 +2,16 @@
 
 import random
 
-import ../changes { Changes }
-import ../commitguard { Guard, Refused }
-import ../device { BlockNumber, Device, MemoryDisk, block_size, read_block, zero_block }
-import ../directories { buckets_for }
-import ../draft { Draft }
-import ../filesystem { FileSystem }
-import ../inodes { Owner, decode_owner }
-import ../layout { InodeNumber, Table, owner_size }
-import ./helpers/bugs { find_targets, plant_bug }
-import ./helpers/workload { Shape, all_paths, perform, perform_random, random_operation, scatter }
+import ../../changes { Changes }
+import ../../commitguard { Guard, Refused }
+import ../../device { BlockNumber, Device, MemoryDisk, block_size, read_block, zero_block }
+import ../../directories { buckets_for }
+import ../../draft { Draft }
+import ../../filesystem { FileSystem }
+import ../../inodes { Owner, decode_owner }
+import ../../layout { InodeNumber, Table, owner_size }
+import ../helpers/bugs { find_targets, plant_bug }
+import ../helpers/workload { Shape, all_paths, perform, perform_random, random_operation, scatter }
 
 // Lists the reads that pass through it. `Device.read.calls` would keep every block, which is slow.
 type Recorder { reads: List<BlockNumber> = [] }

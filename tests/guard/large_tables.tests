@@ -1,11 +1,11 @@
 // A volume whose four tables each take several blocks, and end partway through the last one.
 
-import ../commitguard { Refused }
-import ../device { Device, MemoryDisk, block_size }
-import ../filesystem { FileSystem }
-import ../inodes { Inode, Owner }
-import ../violation { Violation }
-import ./helpers/full_check { check_whole_volume }
+import ../../commitguard { Refused }
+import ../../device { Device, MemoryDisk, block_size }
+import ../../filesystem { FileSystem }
+import ../../inodes { Inode, Owner }
+import ../../violation { Violation }
+import ../helpers/full_check { check_whole_volume }
 
 const block_count = 16_500
 const inode_count = 8400

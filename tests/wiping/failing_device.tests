@@ -1,10 +1,10 @@
 // A mount that wipes, on devices that are small or that fail.
 
-import ../device { Device, DiskError, MemoryDisk, Transaction, block_size }
-import ../filesystem { FileSystem }
-import ./helpers/devices { Failing, Small }
-import ./helpers/full_check { check_whole_volume }
-import ./helpers/volumes { volume_with }
+import ../../device { Device, DiskError, MemoryDisk, Transaction, block_size }
+import ../../filesystem { FileSystem }
+import ../helpers/devices { Failing, Small }
+import ../helpers/full_check { check_whole_volume }
+import ../helpers/volumes { volume_with }
 
 with Device = MemoryDisk.new(1000)
 

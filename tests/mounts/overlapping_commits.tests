@@ -4,13 +4,13 @@ import random
 import semaphore
 import tasks
 
-import ../device { Device, DiskError, MemoryDisk }
-import ../filesystem
-import ./helpers/concurrency { Committing, SlowDevice, mark }
-import ./helpers/devices { Overtaking, SharedDisk }
-import ./helpers/full_check { check_whole_volume }
-import ./helpers/sample { block_count, inode_count, sample_volume }
-import ./helpers/workload { perform_random }
+import ../../device { Device, DiskError, MemoryDisk }
+import ../../filesystem
+import ../helpers/concurrency { Committing, SlowDevice, mark }
+import ../helpers/devices { Overtaking, SharedDisk }
+import ../helpers/full_check { check_whole_volume }
+import ../helpers/sample { block_count, inode_count, sample_volume }
+import ../helpers/workload { perform_random }
 
 with Device = MemoryDisk.new(block_count)
 

@@ -1,14 +1,14 @@
 // Several mounts of one device.
 
-import ../commitguard { Guard, Refused }
-import ../device { Device, DiskError, MemoryDisk, Transaction, block_size, zero_block }
-import ../file_error { FileError }
-import ../filesystem { FileSystem }
-import ../inodes { Inode, Owner }
-import ../layout { read_commit_count }
-import ../reads { Reads }
-import ./helpers/devices { Failing }
-import ./helpers/volumes { add_file, out_of_date, stored_files }
+import ../../commitguard { Guard, Refused }
+import ../../device { Device, DiskError, MemoryDisk, Transaction, block_size, zero_block }
+import ../../file_error { FileError }
+import ../../filesystem { FileSystem }
+import ../../inodes { Inode, Owner }
+import ../../layout { read_commit_count }
+import ../../reads { Reads }
+import ../helpers/devices { Failing }
+import ../helpers/volumes { add_file, out_of_date, stored_files }
 
 with Device = MemoryDisk.new(1000)
 

@@ -3,13 +3,13 @@
 
 import random { Rng }
 
-import ../device { Device, DiskError, MemoryDisk }
-import ../file_error { FileError }
-import ../filesystem { FileSystem }
-import ./helpers/filesystem_model { Model, expect_same }
-import ./helpers/full_check { check_whole_volume }
-import ./helpers/volumes { out_of_date }
-import ./helpers/workload { Operation, Shape, all_paths, perform, random_operation }
+import ../../device { Device, DiskError, MemoryDisk }
+import ../../file_error { FileError }
+import ../../filesystem { FileSystem }
+import ../helpers/filesystem_model { Model, expect_same }
+import ../helpers/full_check { check_whole_volume }
+import ../helpers/volumes { out_of_date }
+import ../helpers/workload { Operation, Shape, all_paths, perform, random_operation }
 
 const shape = Shape.cramped
 

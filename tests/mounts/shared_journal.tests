@@ -3,12 +3,12 @@
 import semaphore
 import tasks
 
-import ../device { Device, DiskError }
-import ../filesystem
-import ../journal
-import ../plain_disk { PlainDisk }
-import ./helpers/concurrency { Committing, SlowDisk, mark }
-import ./helpers/journaled { disk_with }
+import ../../device { Device, DiskError }
+import ../../filesystem
+import ../../journal
+import ../../plain_disk { PlainDisk }
+import ../helpers/concurrency { Committing, SlowDisk, mark }
+import ../helpers/journaled { disk_with }
 
 with PlainDisk = disk_with("/log", "............")
 

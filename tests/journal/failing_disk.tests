@@ -3,14 +3,14 @@
 import sim
 import tasks
 
-import ../device { Block, BlockNumber, Device, DiskError, Transaction }
-import ../filesystem
-import ../journal
-import ../plain_disk { PlainDisk }
-import ../simulated_disk { Fault }
-import ./helpers/journaled { disk_with, reopened_files }
-import ./helpers/stopping { commit_each, expect_old_or_new, replacing }
-import ./helpers/workload { perform }
+import ../../device { Block, BlockNumber, Device, DiskError, Transaction }
+import ../../filesystem
+import ../../journal
+import ../../plain_disk { PlainDisk }
+import ../../simulated_disk { Fault }
+import ../helpers/journaled { disk_with, reopened_files }
+import ../helpers/stopping { commit_each, expect_old_or_new, replacing }
+import ../helpers/workload { perform }
 
 // Eight blocks of log, seven of the device, two records twice, and four flushes.
 const commit_steps = 23

@@ -1,12 +1,12 @@
 // A mount that wipes, on a journal.
 
-import ../device { Block, Device, DiskError, block_size }
-import ../filesystem { FileSystem }
-import ../journal
-import ../plain_disk { PlainDisk }
-import ../simulated_disk { Fault }
-import ./helpers/journaled { cut, disk_size, formatted_disk, is_confirmed, reopened_files }
-import ./helpers/volumes { add_file, mount_with }
+import ../../device { Block, Device, DiskError, block_size }
+import ../../filesystem { FileSystem }
+import ../../journal
+import ../../plain_disk { PlainDisk }
+import ../../simulated_disk { Fault }
+import ../helpers/journaled { cut, disk_size, formatted_disk, is_confirmed, reopened_files }
+import ../helpers/volumes { add_file, mount_with }
 
 with PlainDisk = formatted_disk()
 

@@ -2,15 +2,15 @@
 
 import random { Rng }
 
-import ../commitguard { Guard, Refused }
-import ../device { Device, MemoryDisk, Transaction, block_size }
-import ../draft { Draft }
-import ../file_error { FileError }
-import ../filesystem { FileSystem }
-import ../inodes { Owner }
-import ./helpers/bugs { find_targets, redirect }
-import ./helpers/volumes { volume_with }
-import ./helpers/workload { Shape, perform_random }
+import ../../commitguard { Guard, Refused }
+import ../../device { Device, MemoryDisk, Transaction, block_size }
+import ../../draft { Draft }
+import ../../file_error { FileError }
+import ../../filesystem { FileSystem }
+import ../../inodes { Owner }
+import ../helpers/bugs { find_targets, redirect }
+import ../helpers/volumes { volume_with }
+import ../helpers/workload { Shape, perform_random }
 
 // /a is file 2, and has handed all of its blocks to /b.
 fn exchanging(blocks: Int) -> FileSystem {

@@ -2,11 +2,11 @@
 
 import random
 
-import ../device { Device, MemoryDisk }
-import ../filesystem
-import ./helpers/filesystem_model { Model, expect_same }
-import ./helpers/full_check { check_whole_volume }
-import ./helpers/workload { Shape, all_paths, perform, random_operation }
+import ../../device { Device, MemoryDisk }
+import ../../filesystem
+import ../helpers/filesystem_model { Model, expect_same }
+import ../helpers/full_check { check_whole_volume }
+import ../helpers/workload { Shape, all_paths, perform, random_operation }
 
 test "the file system agrees with a map of paths, and leaves its volume consistent" (seed: u32)
     with Device = MemoryDisk.new(Shape.cramped.block_count) {

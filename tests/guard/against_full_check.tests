@@ -2,16 +2,16 @@
 
 import random { Rng }
 
-import ../changes { Changes, EntryChange }
-import ../commitguard { Guard, Refused }
-import ../device { Device, DiskError, MemoryDisk, Transaction, read_block }
-import ../filesystem { FileSystem }
-import ./helpers/bugs { find_targets, plant_bug }
-import ./helpers/devices { Preview }
-import ./helpers/full_check {
+import ../../changes { Changes, EntryChange }
+import ../../commitguard { Guard, Refused }
+import ../../device { Device, DiskError, MemoryDisk, Transaction, read_block }
+import ../../filesystem { FileSystem }
+import ../helpers/bugs { find_targets, plant_bug }
+import ../helpers/devices { Preview }
+import ../helpers/full_check {
   Broken, Name, Position, Structure, check_whole_volume, walk_whole_volume,
 }
-import ./helpers/workload { Shape, perform_random }
+import ../helpers/workload { Shape, perform_random }
 
 // What the whole-volume check would find wrong after this transaction.
 fn harm(shape: Shape, transaction: Transaction) -> Text? {

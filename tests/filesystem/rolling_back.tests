@@ -2,11 +2,11 @@
 
 import random
 
-import ../device { Device, MemoryDisk, Transaction, block_size }
-import ../file_error { FileError }
-import ../filesystem
-import ./helpers/volumes { volume_with }
-import ./helpers/workload { Shape, all_paths, perform, random_operation }
+import ../../device { Device, MemoryDisk, Transaction, block_size }
+import ../../file_error { FileError }
+import ../../filesystem
+import ../helpers/volumes { volume_with }
+import ../helpers/workload { Shape, all_paths, perform, random_operation }
 
 with Device = MemoryDisk.new(1000)
 

@@ -2,16 +2,16 @@
 
 import random { Rng }
 
-import ../device { Block, BlockNumber, Device }
-import ../filesystem
-import ../journal
-import ../journal/area { record_blocks }
-import ../plain_disk { PlainDisk }
-import ../simulated_disk { Fate, Fault, SimulatedDisk }
-import ./helpers/journaled {
+import ../../device { Block, BlockNumber, Device }
+import ../../filesystem
+import ../../journal
+import ../../journal/area { record_blocks }
+import ../../plain_disk { PlainDisk }
+import ../../simulated_disk { Fate, Fault, SimulatedDisk }
+import ../helpers/journaled {
   disk_size, formatted_disk, is_confirmed, random_fate, reopened_files, try_to_open,
 }
-import ./helpers/volumes { add_file }
+import ../helpers/volumes { add_file }
 
 fn disk_with_accounts() -> SimulatedDisk {
   var disk = formatted_disk()

@@ -1,10 +1,10 @@
 // What a mount that wipes leaves on a device.
 
-import ../device { Device, MemoryDisk, block_size, read_block, zero_block }
-import ../filesystem { FileSystem }
-import ./helpers/full_check { check_whole_volume }
-import ./helpers/sample
-import ./helpers/volumes { add_file, volume_with }
+import ../../device { Device, MemoryDisk, block_size, read_block, zero_block }
+import ../../filesystem { FileSystem }
+import ../helpers/full_check { check_whole_volume }
+import ../helpers/sample
+import ../helpers/volumes { add_file, volume_with }
 
 with Device = MemoryDisk.new(1000)
 

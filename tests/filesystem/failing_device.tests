@@ -1,12 +1,12 @@
 // A device that fails once, at each point of an operation, a check or a format in turn.
 
-import ../device { Device, DiskError, MemoryDisk, block_size }
-import ../filesystem
-import ../layout { LayoutError }
-import ./helpers/devices { Failing }
-import ./helpers/full_check { check_whole_volume }
-import ./helpers/sample { block_count, inode_count, sample_volume }
-import ./helpers/workload { Operation, perform }
+import ../../device { Device, DiskError, MemoryDisk, block_size }
+import ../../filesystem
+import ../../layout { LayoutError }
+import ../helpers/devices { Failing }
+import ../helpers/full_check { check_whole_volume }
+import ../helpers/sample { block_count, inode_count, sample_volume }
+import ../helpers/workload { Operation, perform }
 
 with Device = MemoryDisk.new(block_count)
 

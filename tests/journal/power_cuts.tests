@@ -1,17 +1,17 @@
 // The power is cut at every write and flush of a commit, a recovery, a format and a preparation.
 
-import ../device { Device }
-import ../filesystem
-import ../journal
-import ../journal_error { JournalError }
-import ../layout { LayoutError }
-import ../plain_disk { PlainDisk }
-import ../simulated_disk { Fault, SimulatedDisk }
-import ./helpers/journaled { cut, disk_with, inode_count, reopened_files, room, try_to_open }
-import ./helpers/stopping {
+import ../../device { Device }
+import ../../filesystem
+import ../../journal
+import ../../journal_error { JournalError }
+import ../../layout { LayoutError }
+import ../../plain_disk { PlainDisk }
+import ../../simulated_disk { Fault, SimulatedDisk }
+import ../helpers/journaled { cut, disk_with, inode_count, reopened_files, room, try_to_open }
+import ../helpers/stopping {
   commit_each, expect_old_or_new, replacing, stop_everywhere, stop_replacing,
 }
-import ./helpers/workload { Operation, new_file, perform }
+import ../helpers/workload { Operation, new_file, perform }
 
 test "the new file does take the old one's block" with PlainDisk = disk_with("/old", "old") {
   with Device = journal.open() {

@@ -1,10 +1,10 @@
 // A device that turns large transactions away.
 
-import ../device { Device, DiskError, MemoryDisk, Transaction }
-import ../filesystem
-import ./helpers/devices { Small }
-import ./helpers/full_check { check_whole_volume }
-import ./helpers/sample { block_count, inode_count, sample_volume }
+import ../../device { Device, DiskError, MemoryDisk, Transaction }
+import ../../filesystem
+import ../helpers/devices { Small }
+import ../helpers/full_check { check_whole_volume }
+import ../helpers/sample { block_count, inode_count, sample_volume }
 
 with Device = MemoryDisk.new(block_count)
 

@@ -1,13 +1,13 @@
 // Damage to the journal that no power cut could have done.
 
-import ../device { Block, BlockNumber, Transaction, block_size }
-import ../journal
-import ../journal/area { Log, encode_label, label_block, log_start, record_blocks }
-import ../journal_error { JournalError }
-import ../plain_disk { PlainDisk }
-import ../simulated_disk { SimulatedDisk }
-import ./helpers/journaled { cut, disk_size, formatted_disk, journal_size, reopened_files, room }
-import ./helpers/stopping { expect_old_or_new, stop_replacing }
+import ../../device { Block, BlockNumber, Transaction, block_size }
+import ../../journal
+import ../../journal/area { Log, encode_label, label_block, log_start, record_blocks }
+import ../../journal_error { JournalError }
+import ../../plain_disk { PlainDisk }
+import ../../simulated_disk { SimulatedDisk }
+import ../helpers/journaled { cut, disk_size, formatted_disk, journal_size, reopened_files, room }
+import ../helpers/stopping { expect_old_or_new, stop_replacing }
 
 fn overwrite(number: BlockNumber, contents: Block) {
   plain_disk.write(number, contents)
