@@ -1,4 +1,4 @@
-// Several mounts of one device.
+// When one mount's commit puts another's transaction out of date, and when it doesn't.
 
 import ../../commitguard { Guard, Refused }
 import ../../device { Device, DiskError, MemoryDisk, Transaction, block_size, zero_block }
