@@ -1,4 +1,5 @@
 import ./device { MemoryDisk, block_size }
+import ./tests/helpers/volumes { stored_files, volume_with }
 
 with Device = MemoryDisk.new(40)
 
@@ -67,6 +68,21 @@ test "a rename replaces a file, and takes a directory's contents along" {
   volume.rename("/b", "/docs/c")
   volume.rename("/docs", "/old/docs")
   expect volume.read("/old/docs/c", 0, 99) == "alpha".bytes
+}
+
+test "two names of one file can be exchanged, and one renamed to the other"
+    with Device = MemoryDisk.new(1000) {
+  var volume = volume_with("/a", "one")
+  volume.link("/a", "/b")
+  volume.commit()
+
+  volume.exchange("/a", "/b")
+  volume.commit()
+  expect stored_files() == ["a=one", "b=one"] and volume.stat("/a").1.links == 2
+
+  volume.rename("/a", "/b")
+  volume.commit()
+  expect stored_files() == ["b=one"] and volume.stat("/b").1.links == 1
 }
 
 test "an operation that fails leaves the pending transaction as it was" {

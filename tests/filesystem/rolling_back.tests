@@ -2,6 +2,7 @@
 
 import random
 
+import ../../commitguard { Refused }
 import ../../device { Device, MemoryDisk, Transaction, block_size }
 import ../../file_error { FileError }
 import ../../filesystem
@@ -33,6 +34,20 @@ test "an operation that fails undoes only itself, and leaves the checkpoint wher
   volume.commit()
   expect volume.read("/a", 0, 9) == "Keep".bytes
   expect volume.stat("/b") fails FileError.not_found
+}
+
+test "a commit that's refused takes the checkpoint with it" {
+  var volume = volume_with("/a", "keep")
+  volume.write("/a", 0, "K")
+  volume.draft.checkpoint()
+  volume.draft.free_block(19)
+  expect volume.commit() fails Refused { .. }
+
+  volume.write("/a", 2, "YY")
+  volume.draft.roll_back()
+  expect volume.draft.pending.blocks.is_empty()
+  volume.commit()
+  expect volume.read("/a", 0, 9) == "keep".bytes
 }
 
 test "with no checkpoint, even a block that was put straight into the transaction is rolled back" {

@@ -6,6 +6,7 @@ import ../../filesystem { FileSystem }
 import ../../fs/contents
 import ../../inodes { Owner }
 import ../helpers/sample { set_pointer }
+import ../helpers/volumes { volume_with }
 
 with Device = MemoryDisk.new(100_000)
 
@@ -137,4 +138,16 @@ test "a commit adds one read and one block to its check, however much it overwri
   volume.commit()
   expect Device.read.calls.size - before == checking + 1
   expect Device.commit.calls.last()?.args.transaction.blocks.size == written + 1
+}
+
+test "overwriting 100 KiB and committing it each take a bounded number of reads"
+    with Device = MemoryDisk.new(1000) {
+  (wipes, most_to_commit) = each((false, 106), (true, 111))
+  var volume = volume_with("/a", "a".repeat(100 * block_size), wipes)
+  start = Device.read.calls.size
+  volume.write("/a", 0, "b".repeat(100 * block_size))
+  written = Device.read.calls.size
+  volume.commit()
+  expect written - start <= 196
+  expect Device.read.calls.size - written <= most_to_commit
 }

@@ -1,4 +1,5 @@
-// A transaction that's right but for one block's recorded owner gets just that reason.
+// A refusal gives the true reason, and doesn't blame what's right. Above all, a transaction that's
+// right but for one block's recorded owner gets just that reason.
 
 import random { Rng }
 
@@ -9,6 +10,7 @@ import ../../file_error { FileError }
 import ../../filesystem { FileSystem }
 import ../../inodes { Owner }
 import ../helpers/bugs { find_targets, redirect }
+import ../helpers/sample { set_pointer }
 import ../helpers/volumes { volume_with }
 import ../helpers/workload { Shape, perform_random }
 
@@ -44,6 +46,36 @@ test "so is any block of a deeper tree" with Device = MemoryDisk.new(20_000) {
       == [:block(change.block, :wrong_owner(change.before, change.after))]
     volume.draft.roll_back()
   }
+}
+
+test "several indirect blocks that keep their old owners get one reason each"
+    with Device = MemoryDisk.new(20_000) {
+  var volume = exchanging(1000)
+  blocks: [u32; 4] = [179, 437, 694, 951]
+  for change in volume.check().changes.owners {
+    if blocks.has(change.block) { volume.draft.set_owner(change.block, change.before) }
+  }
+
+  reasons = volume.check().violations.map(violation => "{violation}")
+  expect reasons.size == 4
+  for at, block in blocks {
+    expect reasons[at].starts_with("block {block} is recorded as belonging to file 2")
+  }
+}
+
+test "a pointer to a free indirect block isn't blamed for what that block used to point to"
+    with Device = MemoryDisk.new(1000) {
+  var volume = volume_with("/a", "a".repeat(12 * block_size))
+  volume.create_file("/b")
+  volume.commit()
+  expect volume.stat("/a").1.pointers[9] == 28
+  volume.remove("/a")
+  volume.commit()
+
+  set_pointer(edit volume, 3, 9, 28)
+  expect volume.commit() fails Refused(refused)
+    and "{refused}"
+      == "the transaction was refused: block 28 is given to file 3 (the indirect block for 9 to 264), but it's marked as free"
 }
 
 // Moves some block to another place, which may be one that the transaction has freed.

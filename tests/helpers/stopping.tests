@@ -1,4 +1,4 @@
-// Stopping a journal's work at each of its writes and flushes, and a commit to try that on.
+// Stopping a journal's work at each of its writes and flushes, and two commits to try that on.
 
 import ../../device { Device }
 import ../../filesystem
@@ -6,7 +6,8 @@ import ../../journal
 import ../../journal_error { JournalError }
 import ../../plain_disk { PlainDisk }
 import ../../simulated_disk { Fault, SimulatedDisk }
-import ./journaled { disk_with, is_confirmed }
+import ./journaled { disk_with, formatted_disk, is_confirmed }
+import ./volumes { add_file }
 import ./workload { Operation, new_file, perform }
 
 // A disk after some work that was stopped, and how many of the work's commits were confirmed.
@@ -58,4 +59,24 @@ pub fn stop_replacing(fault: Fault) -> List<Stopped> {
 
 pub fn expect_old_or_new(files: Str, confirmed: Int) {
   expect files == "new=new" or (files == "old=old" and confirmed == 0)
+}
+
+pub fn disk_with_accounts() -> SimulatedDisk {
+  var disk = formatted_disk()
+  with PlainDisk = edit disk, Device = journal.open() {
+    var volume = filesystem.mount()
+    add_file(edit volume, "/a", "100")
+    add_file(edit volume, "/b", "000")
+    volume.commit()
+  }
+
+  disk
+}
+
+// Moves 50 from /a to /b, and returns whether the commit was confirmed.
+pub fn transfer() -> Bool {
+  var volume = filesystem.mount()
+  volume.write("/a", 0, "050")
+  volume.write("/b", 0, "050")
+  is_confirmed(edit volume)
 }

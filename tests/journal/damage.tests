@@ -4,18 +4,15 @@
 import random { Rng }
 
 import ../../device { Block, BlockNumber, Device, Transaction, block_size }
-import ../../filesystem
 import ../../journal
 import ../../journal/area { Log, encode_label, label_block, log_start, record_blocks }
 import ../../journal_error { JournalError }
 import ../../plain_disk { PlainDisk }
 import ../../simulated_disk { Fate, Fault, SimulatedDisk }
 import ../helpers/journaled {
-  cut, disk_size, formatted_disk, is_confirmed, journal_size, random_fate, reopened_files, room,
-  try_to_open,
+  cut, disk_size, formatted_disk, journal_size, random_fate, reopened_files, room, try_to_open,
 }
-import ../helpers/stopping { expect_old_or_new, stop_replacing }
-import ../helpers/volumes { add_file }
+import ../helpers/stopping { disk_with_accounts, expect_old_or_new, stop_replacing, transfer }
 
 fn overwrite(number: BlockNumber, contents: Block) {
   plain_disk.write(number, contents)
@@ -110,26 +107,6 @@ test "a read that fails stops the opening, and isn't taken for an empty journal"
       break
     }
   }
-}
-
-fn disk_with_accounts() -> SimulatedDisk {
-  var disk = formatted_disk()
-  with PlainDisk = edit disk, Device = journal.open() {
-    var volume = filesystem.mount()
-    add_file(edit volume, "/a", "100")
-    add_file(edit volume, "/b", "000")
-    volume.commit()
-  }
-
-  disk
-}
-
-// Returns whether the commit was confirmed.
-fn transfer() -> Bool {
-  var volume = filesystem.mount()
-  volume.write("/a", 0, "050")
-  volume.write("/b", 0, "050")
-  is_confirmed(edit volume)
 }
 
 fn damage(number: BlockNumber) {

@@ -9,7 +9,8 @@ import ../../plain_disk { PlainDisk }
 import ../../simulated_disk { Fault, SimulatedDisk }
 import ../helpers/journaled { cut, disk_with, inode_count, reopened_files, room, try_to_open }
 import ../helpers/stopping {
-  commit_each, expect_old_or_new, replacing, stop_everywhere, stop_replacing,
+  commit_each, disk_with_accounts, expect_old_or_new, replacing, stop_everywhere, stop_replacing,
+  transfer,
 }
 import ../helpers/workload { Operation, new_file, perform }
 
@@ -57,6 +58,21 @@ test "a block that's rewritten, freed and used again never goes back to older by
       cut(edit disk, round)
       expect states[run.confirmed..].first_items(2).has(reopened_files(edit disk))
     }
+  }
+}
+
+test "an opening finishes a commit that was cut, and the next one only clears the records" {
+  var disk = disk_with_accounts()
+  with PlainDisk = edit disk, Device = journal.open() {
+    PlainDisk.fail_step(10, :power_cut)
+    expect not transfer()
+  }
+
+  disk.restart(_ => :kept)
+  for expected in [(8, 4), (2, 1)] {
+    (writes, flushes) = (disk.writes, disk.flushes)
+    expect reopened_files(edit disk) == "a=050 b=050"
+    expect (disk.writes - writes, disk.flushes - flushes) == expected
   }
 }
 

@@ -1,14 +1,16 @@
 // When one mount's commit puts another's transaction out of date, and when it doesn't.
 
 import ../../commitguard { Guard, Refused }
-import ../../device { Device, DiskError, MemoryDisk, Transaction, block_size, zero_block }
+import ../../device {
+  Device, DiskError, MemoryDisk, Transaction, block_size, read_block, zero_block,
+}
 import ../../file_error { FileError }
 import ../../filesystem { FileSystem }
 import ../../inodes { Inode, Owner }
 import ../../layout { read_commit_count }
 import ../../reads { Reads }
 import ../helpers/devices { Failing }
-import ../helpers/volumes { add_file, out_of_date, stored_files }
+import ../helpers/volumes { add_file, out_of_date, stored_files, volume_with }
 
 with Device = MemoryDisk.new(1000)
 
@@ -271,4 +273,28 @@ test "a caller of the guard can give it the blocks that it read, too" {
   guard.commit(a.draft.take_pending())
   expect guard.commit(longer, read_commit_count(), reads) fails DiskError.out_of_date
   expect stored_files() == ["a=two"]
+}
+
+test "a block that has changed back is up to date, unless it was also read in between" {
+  var volume = volume_with("/a", "one"), guard = Guard.open(), reads = Reads.new()
+  var longer = Transaction {}, contents = reads.read(19)
+  contents[3] = '!'
+  longer.write(19, contents)
+
+  // Neither of these commits moves the count.
+  reads_between = each(false, true)
+  volume.write("/a", 0, "two")
+  guard.commit(volume.draft.take_pending())
+  if reads_between { expect reads.read(19).starts_with("two") }
+  volume.write("/a", 0, "one")
+  guard.commit(volume.draft.take_pending())
+
+  if reads_between {
+    expect guard.commit(longer, read_commit_count(), reads) fails DiskError.out_of_date
+  } else {
+    guard.commit(longer, read_commit_count(), reads)
+  }
+
+  expect read_block(19).starts_with(if reads_between { "one\u{0}" } else { "one!" })
+  expect guard.commit(Transaction {}, read_commit_count(), reads) succeeds
 }

@@ -3,7 +3,9 @@
 import semaphore
 import tasks
 
-import ../../device { Device, DiskError, MemoryDisk, block_size, read_block, zero_block }
+import ../../device {
+  Device, DiskError, MemoryDisk, Transaction, block_size, read_block, zero_block,
+}
 import ../../filesystem
 import ../../journal
 import ../../layout { read_commit_count }
@@ -36,6 +38,20 @@ test "a wiping commit that's overtaken at any read never wipes the other's file"
     ("the volume has changed since these operations began", "old rival"),
     ("the device didn't confirm the commit", "rival"),
   ]
+}
+
+test "a wiping commit takes the count from its largest value round to 0"
+    with Device = MemoryDisk.new(1000) {
+  var other = volume_with("/a", "one"), wiping = filesystem.mount(wipes: true)
+  var last = Transaction {}
+  last.write(0, other.draft.layout.superblock(u64.max_value()))
+  expect Device.commit(last) == :done
+
+  other.create_file("/b")
+  wiping.remove("/a")
+  wiping.commit()
+  expect read_commit_count() == 0 and read_block(19) == zero_block
+  expect other.commit() fails DiskError.out_of_date
 }
 
 test "tasks that lock around their commits keep their last files, and wipe the others"
