@@ -1,21 +1,21 @@
 // A small file system. Its operations gather in one pending transaction, which `commit` passes
-// to the guard.
+// to the guard. These are the calls that a user makes, and the modules in fs/ do their work.
 //
 // An operation that fails leaves the pending transaction as it was.
 
 pub module
 
 import ./commitguard { Guard, Refused, Report }
-import ./device { Device, DiskError, Transaction, read_block, store, zero_block }
+import ./device { Device, DiskError }
 import ./directories { Entry }
 import ./draft { Draft }
 import ./file_error { FileError }
 import ./fs/contents
+import ./fs/formatting
 import ./fs/names
+import ./fs/namespace
 import ./inodes { Inode, Kind }
-import ./layout {
-  InodeNumber, Layout, LayoutError, cleared_superblock, commit_count, read_commit_count, root,
-}
+import ./layout { InodeNumber, Layout, LayoutError, read_commit_count }
 import ./reads { Nobody, Reads, Witness }
 
 // A device may have several mounts. A commit puts the others' pending operations out of date.
@@ -26,43 +26,10 @@ pub unique type FileSystem {
   wipes: Bool,
 }
 
-// How many blocks `format` clears in one transaction, so that its memory stays small. It clears
-// fewer if the device has no room for that many.
-const format_batch = 256
-
 // Makes an empty volume that fills the device, and destroys whatever was there. It doesn't go
 // through the guard, which would have no consistent volume to start from.
 pub fn format(inode_count: u32) fails LayoutError | FileError | DiskError uses Device {
-  layout = Layout.new(Device.block_count(), inode_count)
-
-  // If the count began again, it could come back to where some mount's pending transaction began.
-  earlier = read_block(0)
-  commits = if earlier == zero_block { 0 } else { commit_count(earlier) +% 1 }
-
-  // The superblock is cleared first and written last, so half a volume can't be mounted.
-  var first = 0, batch_size = format_batch
-  while first < layout.data_start {
-    decreases Int(layout.data_start) - first + batch_size
-
-    end = min(first + batch_size, layout.data_start)
-    var batch = Transaction {}
-    for number in first..end {
-      batch.write(u32(number), if number == 0 { cleared_superblock(commits) } else { zero_block })
-    }
-
-    store(batch) catch DiskError.no_room(needed, room) {
-      if not (0 < room < batch_size) { fail DiskError.no_room(needed, room) }
-      batch_size = room
-      continue
-    }
-
-    first = end
-  }
-
-  var draft = Draft.new(layout)
-  draft.set_block(0, layout.superblock(commits))
-  _ = draft.allocate_inode(Inode { kind: :directory, links: 1, parent: root })
-  store(draft.pending)
+  formatting.write_empty_volume(Layout.new(Device.block_count(), inode_count))
 }
 
 // With `wipes`, each commit also zeroes the blocks that it frees, and the free ones that it writes.
@@ -190,74 +157,15 @@ fn perform(edit draft: Draft, operation: Operation) {
   claim Draft.inode never called
 
   match operation {
-    :create(path, kind) => create(edit draft, path, kind)
-    :link(path, new_path) => add_name(edit draft, path, new_path)
-    :remove(path) => {
-      (directory, name) = names.locate(draft, path)
-      unlink(edit draft, directory, name)
-    }
-    :rename(path, new_path) => move_name(edit draft, path, new_path)
+    :create(path, kind) => namespace.create(edit draft, path, kind)
+    :link(path, new_path) => namespace.link(edit draft, path, new_path)
+    :remove(path) => namespace.remove(edit draft, path)
+    :rename(path, new_path) => namespace.rename(edit draft, path, new_path)
     :write(path, offset, bytes) =>
       contents.write(edit draft, names.file_at(draft, path), offset, bytes)
     :resize(path, size) => contents.resize(edit draft, names.file_at(draft, path), size)
     :exchange(path, other_path) => {
       contents.exchange(edit draft, names.file_at(draft, path), names.file_at(draft, other_path))
     }
-  }
-}
-
-// Locates a path that isn't taken yet.
-fn vacancy(draft: Draft, path: Str) -> (InodeNumber, Text) {
-  (directory, name) = names.locate(draft, path)
-  if names.find(draft, directory, name) is not none { fail FileError.exists }
-  (directory, name)
-}
-
-fn create(edit draft: Draft, path: Str, kind: Kind) {
-  (directory, name) = vacancy(draft, path)
-  parent = if kind == :directory { directory } else { 0 }
-  number = draft.allocate_inode(Inode { kind, links: 1, parent })
-  names.insert(edit draft, directory, Entry { name, inode: number, kind })
-}
-
-fn unlink(edit draft: Draft, directory: InodeNumber, name: Str) {
-  entry = names.remove(edit draft, directory, name)
-  if entry.kind == :directory and not names.entries(draft, entry.inode).is_empty() {
-    fail FileError.not_empty
-  }
-
-  var inode = draft.look_up_inode(entry.inode)
-  if inode.links > 1 {
-    draft.set_inode(entry.inode, Inode { ..inode, links: inode.links - 1 })
-  } else {
-    contents.free_from(edit draft, entry.inode, edit inode, 0)
-    draft.free_inode(entry.inode)
-  }
-}
-
-fn add_name(edit draft: Draft, path: Str, new_path: Str) {
-  number = names.file_at(draft, path)
-  (directory, name) = vacancy(draft, new_path)
-  var inode = draft.look_up_inode(number)
-  inode.links = inode.links.checked_add(1) else fail FileError.too_many_links
-  draft.set_inode(number, inode)
-  names.insert(edit draft, directory, Entry { name, inode: number, kind: :file })
-}
-
-fn move_name(edit draft: Draft, path: Str, new_path: Str) {
-  (from, name) = names.locate(draft, path)
-  entry = names.find(draft, from, name) else fail FileError.not_found
-  (to, new_name) = names.locate(draft, new_path)
-  if from == to and name == new_name { return }
-  if names.split_path(new_path).starts_with(names.split_path(path)) { fail FileError.into_itself }
-  if names.find(draft, to, new_name) is some(replaced) {
-    if entry.kind != :file or replaced.kind != :file { fail FileError.exists }
-    unlink(edit draft, to, new_name)
-  }
-
-  _ = names.remove(edit draft, from, name)
-  names.insert(edit draft, to, Entry { ..entry, name: new_name })
-  if entry.kind == :directory {
-    draft.set_inode(entry.inode, Inode { ..draft.look_up_inode(entry.inode), parent: to })
   }
 }
