@@ -6,13 +6,15 @@
 
 pub module
 
+part draft/reading
+
 import ./device {
   Block, BlockNumber, Device, DiskError, Transaction, block_size, read_block, zero_block,
 }
 import ./file_error { FileError }
 import ./inodes { Inode, Owner, encode_owner }
 import ./layout { CommitCount, InodeNumber, Layout, Table, inode_size, read_commit_count, root }
-import ./reads { Nobody, Reads, Witness }
+import ./reads { Reads }
 
 pub type Draft {
   pub readonly layout: Layout,
@@ -73,26 +75,21 @@ fn Draft.editing<T: Owned, E>(edit self, change: fn(edit Draft) -> T fails E) ->
 
 // Runs an operation of the file system, and undoes it if it fails. Half of one would be refused,
 // and would take the rest of the transaction with it.
-//
-// The operation has to provide the reads that it's lent as the witness of its lookups.
-internal fn Draft.attempt<E>(edit self, operation: fn(edit Draft, edit Reads) fails E)
+internal fn Draft.all_or_nothing<E>(edit self, operation: fn(edit Draft) fails E)
     fails DiskError | E {
+  // Whatever an operation reads is kept, apart from the count of commits.
+  claim never uses Device.read except [Reads.read, read_commit_count]
+
   @editing((edit draft) => {
-    var reads = replace(edit draft.reads, Reads.new())
     draft.to_operation = Undo {}
-    operation(edit draft, edit reads) catch problem {
+    operation(edit draft) catch problem {
       if edit draft.to_operation is some(undo) { undo.restore(edit draft.pending) }
-      draft.end_operation(reads)
+      draft.to_operation = none
       fail problem
     }
 
-    draft.end_operation(reads)
+    draft.to_operation = none
   })
-}
-
-fn Draft.end_operation(edit self, take reads: Reads) {
-  @reads.merge(reads)
-  @to_operation = none
 }
 
 // Marks the state that `roll_back` returns to, in place of any earlier mark.
@@ -118,23 +115,6 @@ pub fn Draft.take_pending(edit self) -> Transaction {
   replace(edit @pending, Transaction {})
 }
 
-pub fn Draft.block(self, number: BlockNumber) -> Block fails DiskError uses Device.read {
-  @pending.blocks.get(number) else read_block(number)
-}
-
-// The same, for a raw edit that depends on the block.
-fn Draft.consult(edit self, number: BlockNumber) -> Block {
-  @pending.blocks.get(number) else @reads.read(number)
-}
-
-// The same, for a lookup, which may be part of an operation.
-internal fn Draft.look_up_block(self, number: BlockNumber) -> Block {
-  if @pending.blocks.get(number) is some(written) { return written }
-  contents = read_block(number)
-  Witness.saw(number, contents)
-  contents
-}
-
 pub fn Draft.set_block(edit self, number: BlockNumber, contents: Block) fails DiskError
     uses Device.read {
   @editing((edit draft) => {
@@ -150,21 +130,10 @@ pub fn Draft.patch(edit self, number: BlockNumber, at: Size, bytes: [u8]) fails 
   require at + bytes.size <= block_size
 
   @editing((edit draft) => {
-    var contents = draft.consult(number)
+    var contents = draft.kept_block(number)
     contents[at..at + bytes.size].copy_from(bytes)
     draft.set_block(number, contents)
   })
-}
-
-pub fn Draft.inode(self, number: InodeNumber) -> Inode fails DiskError uses Device.read {
-  with Witness = Nobody {} { @look_up_inode(number) }
-}
-
-internal fn Draft.look_up_inode(self, number: InodeNumber) -> Inode {
-  spot = @layout.spot(:inodes, number)
-  if not @layout.has_inode(number) { fail DiskError.damaged(spot.block) }
-  block = @look_up_block(spot.block)
-  Inode.decode(block[spot.at..spot.at + inode_size]) catch _ { fail DiskError.damaged(spot.block) }
 }
 
 pub fn Draft.set_inode(edit self, number: InodeNumber, inode: Inode) fails DiskError
@@ -185,7 +154,7 @@ pub fn Draft.set_bit(edit self, bitmap: Table, number: u32, is_set: Bool) fails 
 
   spot = @layout.spot(bitmap, number)
   @editing((edit draft) => {
-    byte = draft.consult(spot.block)[spot.at]
+    byte = draft.kept_block(spot.block)[spot.at]
     draft.patch(spot.block, spot.at, [if is_set { byte | spot.mask } else { byte & ~spot.mask }])
   })
 }
@@ -238,7 +207,7 @@ fn Draft.first_clear(edit self, bitmap: Table, from: Bound, end: Bound) -> u32? 
     decreases end - number
 
     spot = @layout.spot(bitmap, u32(number))
-    block = @consult(spot.block)
+    block = @kept_block(spot.block)
     for at in spot.at - spot.at % 8..block_size by 8 {
       clear = ~block.load_le64(at) >> (number % 64)
       if clear != 0 {

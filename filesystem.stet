@@ -14,9 +14,9 @@ import ./fs/contents
 import ./fs/formatting
 import ./fs/names
 import ./fs/namespace
-import ./inodes { Inode, Kind }
+import ./inodes { Inode }
 import ./layout { InodeNumber, Layout, LayoutError, read_commit_count }
-import ./reads { Nobody, Reads, Witness }
+import ./reads { Reads }
 
 // A device may have several mounts. A commit puts the others' pending operations out of date.
 pub unique type FileSystem {
@@ -68,104 +68,79 @@ pub fn FileSystem.check(self) -> Report fails DiskError uses Device.read {
 pub fn FileSystem.abort(edit self) { _ = @draft.take_pending() }
 
 pub fn FileSystem.create_file(edit self, path: Str) fails FileError | DiskError uses Device.read {
-  @attempt(:create(path, :file))
+  @draft.all_or_nothing((edit draft) => namespace.create(edit draft, path, :file))
 }
 
 pub fn FileSystem.make_directory(edit self, path: Str) fails FileError | DiskError
     uses Device.read {
-  @attempt(:create(path, :directory))
+  @draft.all_or_nothing((edit draft) => namespace.create(edit draft, path, :directory))
 }
 
 // Gives a file another name.
 pub fn FileSystem.link(edit self, path: Str, new_path: Str) fails FileError | DiskError
     uses Device.read {
-  @attempt(:link(path, new_path))
+  @draft.all_or_nothing((edit draft) => namespace.link(edit draft, path, new_path))
 }
 
 // Removes a file's name, or an empty directory. A file is freed along with its last name.
 pub fn FileSystem.remove(edit self, path: Str) fails FileError | DiskError uses Device.read {
-  @attempt(:remove(path))
+  @draft.all_or_nothing((edit draft) => namespace.remove(edit draft, path))
 }
 
 // Moves a file or a directory. A file may take the place of another file.
 pub fn FileSystem.rename(edit self, path: Str, new_path: Str) fails FileError | DiskError
     uses Device.read {
-  @attempt(:rename(path, new_path))
+  @draft.all_or_nothing((edit draft) => namespace.rename(edit draft, path, new_path))
 }
 
 // Writes bytes into a file. Writing past its end leaves a hole, which takes no blocks.
 pub fn FileSystem.write(edit self, path: Str, offset: Size, bytes: [u8]) fails FileError | DiskError
     uses Device.read {
-  @attempt(:write(path, offset, bytes))
+  @draft.all_or_nothing((edit draft) => {
+    file = names.file_at(edit draft, path)
+    contents.write(edit draft, file, offset, bytes)
+  })
 }
 
 pub fn FileSystem.resize(edit self, path: Str, size: Size) fails FileError | DiskError
     uses Device.read {
-  @attempt(:resize(path, size))
+  @draft.all_or_nothing((edit draft) => {
+    file = names.file_at(edit draft, path)
+    contents.resize(edit draft, file, size)
+  })
 }
 
 // Exchanges two files' contents. Their blocks change hands, and none is copied.
 pub fn FileSystem.exchange(edit self, path: Str, other_path: Str) fails FileError | DiskError
     uses Device.read {
-  @attempt(:exchange(path, other_path))
+  @draft.all_or_nothing((edit draft) => {
+    file = names.file_at(edit draft, path)
+    other_file = names.file_at(edit draft, other_path)
+    contents.exchange(edit draft, file, other_file)
+  })
 }
 
 // Returns fewer bytes than `count` only if the file ends first.
 pub fn FileSystem.read(self, path: Str, offset: Size, count: Size) -> List<u8>
     fails FileError | DiskError uses Device.read {
-  with Witness = Nobody {} {
-    contents.read(@draft, names.file_at(@draft, path), offset, count)
-  }
+  var source = @draft.unkept()
+  file = names.file_at(edit source, path)
+  contents.read(edit source, file, offset, count)
 }
 
 // Returns a directory's entries, sorted by name.
 pub fn FileSystem.list(self, path: Str) -> List<Entry> fails FileError | DiskError
     uses Device.read {
-  var found = with Witness = Nobody {} {
-    names.entries(@draft, names.directory_at(@draft, names.split_path(path)))
-  }
-
+  var source = @draft.unkept()
+  directory = names.directory_at(edit source, names.split_path(path))
+  var found = names.entries(edit source, directory)
   found.sort_by(entry => entry.name[..])
   found
 }
 
 pub fn FileSystem.stat(self, path: Str) -> (InodeNumber, Inode) fails FileError | DiskError
     uses Device.read {
-  number = with Witness = Nobody {} { names.resolve(@draft, names.split_path(path)).inode }
+  var source = @draft.unkept()
+  number = names.resolve(edit source, names.split_path(path)).inode
   (number, @draft.inode(number))
-}
-
-// These are data, since a closure's lookups wouldn't go through the `with` in `attempt`.
-type Operation =
-  | create(Str, Kind)
-  | link(Str, Str)
-  | remove(Str)
-  | rename(Str, Str)
-  | write(Str, Size, [u8])
-  | resize(Str, Size)
-  | exchange(Str, Str)
-
-fn FileSystem.attempt(edit self, operation: Operation) {
-  @draft.attempt((edit draft, edit reads) => {
-    with Witness = edit reads { perform(edit draft, operation) }
-  })
-}
-
-fn perform(edit draft: Draft, operation: Operation) {
-  // Whatever an operation reads is kept, apart from the count of commits.
-  claim never uses Device.read except [Draft.look_up_block, Reads.read, read_commit_count]
-  claim Draft.inode never called
-
-  match operation {
-    :create(path, kind) => namespace.create(edit draft, path, kind)
-    :link(path, new_path) => namespace.link(edit draft, path, new_path)
-    :remove(path) => namespace.remove(edit draft, path)
-    :rename(path, new_path) => namespace.rename(edit draft, path, new_path)
-    :write(path, offset, bytes) =>
-      contents.write(edit draft, names.file_at(draft, path), offset, bytes)
-    :resize(path, size) => contents.resize(edit draft, names.file_at(draft, path), size)
-    :exchange(path, other_path) => {
-      contents.exchange(edit draft, names.file_at(draft, path), names.file_at(draft, other_path))
-    }
-  }
 }

@@ -19,30 +19,10 @@ pub fn Reads.read(edit self, number: BlockNumber) -> Block fails DiskError uses 
   contents
 }
 
-fn Reads.add(edit self, number: BlockNumber, contents: Block?) {
-  edit kept = @blocks.get_or_insert(number, contents)
-  if kept != contents { kept = none }
-}
-
-// It goes through the smaller of the two, so a long transaction doesn't slow its operations.
-internal fn Reads.merge(edit self, take other: Reads) {
-  if other.blocks.size > @blocks.size { swap(edit @blocks, edit other.blocks) }
-  for number, contents in other.blocks { @add(number, contents) }
-}
-
-// Is told what a lookup reads, since lookups also serve calls that can't edit their mount. To wrap
-// the device instead, the package would need its importers to grant it tasks.
-internal port Witness {
-  saw(number: BlockNumber, contents: Block)
-}
-
-pub Reads is Witness {
-  fn saw(edit self, number: BlockNumber, contents: Block) { @add(number, contents) }
-}
-
-// For lookups that no transaction depends on.
-internal data Nobody {}
-
-pub Nobody is Witness {
-  fn saw(self, _number: BlockNumber, _contents: Block) {}
+fn Reads.add(edit self, number: BlockNumber, contents: Block) {
+  if edit @blocks.get(number) is some(kept) {
+    if kept != contents { kept = none }
+  } else {
+    @blocks[number] = contents
+  }
 }

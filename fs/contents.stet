@@ -1,24 +1,30 @@
 // The tree of blocks under an inode, and a file's bytes in it.
 
 import ../device { BlockNumber, DiskError, block_size, zero_block }
-import ../draft { Draft }
+import ../draft { Draft, Source }
 import ../file_error { FileError }
 import ../inodes {
   Inode, Owner, inode_pointers, inode_slot, max_file_blocks, max_file_size, no_block,
   pointers_per_block,
 }
-import ../layout { InodeNumber }
+import ../layout { InodeNumber, Layout }
 
 // Returns the block that's at this index of an inode, or none for a hole.
-pub fn find_block(draft: Draft, number: InodeNumber, inode: Inode, index: Int) -> BlockNumber? {
+pub fn find_block(
+  edit source: any Source,
+  number: InodeNumber,
+  inode: Inode,
+  index: Int,
+) -> BlockNumber? {
   slot = inode_slot(index)
   var owner = Owner.in_inode(number, inode.kind, slot)
-  var block = try follow(draft, inode.pointers[slot])
+  var block = try follow(source.layout(), inode.pointers[slot])
   while owner.level > 0 {
     decreases owner.level
 
     child = owner.slot_toward(index)
-    block = try follow(draft, draft.look_up_block(block).load_le32(4 * child))
+    pointer = source.fetch_block(block).load_le32(4 * child)
+    block = try follow(source.layout(), pointer)
     owner = owner.child(child)
   }
 
@@ -34,14 +40,15 @@ pub fn ensure_block(
 ) -> BlockNumber {
   slot = inode_slot(index)
   var owner = Owner.in_inode(number, inode.kind, slot)
-  var block = follow(draft, inode.pointers[slot]) else draft.allocate_block(owner)
+  var block = follow(draft.layout, inode.pointers[slot]) else draft.allocate_block(owner)
   inode.pointers[slot] = block
   while owner.level > 0 {
     decreases owner.level
 
     child = owner.slot_toward(index)
     owner = owner.child(child)
-    block = follow(draft, draft.look_up_block(block).load_le32(4 * child)) else {
+    pointer = draft.kept_block(block).load_le32(4 * child)
+    block = follow(draft.layout, pointer) else {
       fresh = draft.allocate_block(owner)
       draft.patch(block, 4 * child, fresh.le_bytes())
       fresh
@@ -51,24 +58,28 @@ pub fn ensure_block(
   block
 }
 
-fn follow(draft: Draft, pointer: BlockNumber) -> BlockNumber? {
+fn follow(layout: Layout, pointer: BlockNumber) -> BlockNumber? {
   if pointer == no_block { return none }
-  if not draft.layout.is_data(pointer) { fail DiskError.damaged(pointer) }
+  if not layout.is_data(pointer) { fail DiskError.damaged(pointer) }
   pointer
 }
 
 // Lists every block of an inode, indirect ones too, with its position.
-pub fn all_blocks(draft: Draft, number: InodeNumber, inode: Inode) -> List<(Owner, BlockNumber)> {
+pub fn all_blocks(
+  edit source: any Source,
+  number: InodeNumber,
+  inode: Inode,
+) -> List<(Owner, BlockNumber)> {
   var found = List<(Owner, BlockNumber)>()
   for slot, pointer in inode.pointers {
-    collect(draft, Owner.in_inode(number, inode.kind, slot), pointer, edit found)
+    collect(edit source, Owner.in_inode(number, inode.kind, slot), pointer, edit found)
   }
 
   found
 }
 
 fn collect(
-  draft: Draft,
+  edit source: any Source,
   owner: Owner,
   pointer: BlockNumber,
   edit found: List<(Owner, BlockNumber)>,
@@ -79,12 +90,12 @@ fn collect(
     found.all(held => held.0.index < max_file_blocks)
   }
 
-  block = follow(draft, pointer) else return
+  block = follow(source.layout(), pointer) else return
   found.push((owner, block))
   if owner.level == 0 { return }
-  pointers = draft.look_up_block(block)
+  pointers = source.fetch_block(block)
   for slot in 0..pointers_per_block {
-    collect(draft, owner.child(slot), pointers.load_le32(4 * slot), edit found)
+    collect(edit source, owner.child(slot), pointers.load_le32(4 * slot), edit found)
   }
 }
 
@@ -102,10 +113,10 @@ fn prune(edit draft: Draft, owner: Owner, pointer: BlockNumber, index: Int) -> B
   proved require owner.end() <= max_file_blocks
 
   if owner.end() <= index { return pointer }
-  block = follow(draft, pointer) else return no_block
+  block = follow(draft.layout, pointer) else return no_block
   is_kept = owner.index < index
   if owner.level > 0 {
-    var pointers = draft.look_up_block(block)
+    var pointers = draft.kept_block(block)
     for slot in 0..pointers_per_block {
       child = prune(edit draft, owner.child(slot), pointers.load_le32(4 * slot), index)
       pointers.store_le32(4 * slot, child)
@@ -119,8 +130,8 @@ fn prune(edit draft: Draft, owner: Owner, pointer: BlockNumber, index: Int) -> B
   no_block
 }
 
-pub fn read(draft: Draft, number: InodeNumber, offset: Size, count: Size) -> List<u8> {
-  inode = draft.look_up_inode(number)
+pub fn read(edit source: any Source, number: InodeNumber, offset: Size, count: Size) -> List<u8> {
+  inode = source.fetch_inode(number)
   end = min(offset + count, inode.size)
   var bytes = List<u8>(), position = offset
   while position < end {
@@ -128,8 +139,8 @@ pub fn read(draft: Draft, number: InodeNumber, offset: Size, count: Size) -> Lis
 
     at = position % block_size
     size = min(block_size - at, end - position)
-    found = find_block(draft, number, inode, position / block_size)
-    contents = if found is some(block) { draft.look_up_block(block) } else { zero_block }
+    found = find_block(edit source, number, inode, position / block_size)
+    contents = if found is some(block) { source.fetch_block(block) } else { zero_block }
     bytes.extend(contents[at..at + size])
     position += size
   }
@@ -141,7 +152,7 @@ pub fn write(edit draft: Draft, number: InodeNumber, offset: Size, bytes: [u8]) 
   if bytes.is_empty() { return }
   if offset + bytes.size > max_file_size { fail FileError.too_large }
 
-  var inode = draft.look_up_inode(number), done = 0
+  var inode = draft.kept_inode(number), done = 0
   while done < bytes.size {
     decreases bytes.size - done
 
@@ -159,14 +170,14 @@ pub fn write(edit draft: Draft, number: InodeNumber, offset: Size, bytes: [u8]) 
 pub fn resize(edit draft: Draft, number: InodeNumber, size: Size) {
   if size > max_file_size { fail FileError.too_large }
 
-  var inode = draft.look_up_inode(number)
+  var inode = draft.kept_inode(number)
   is_shrinking = size < inode.size
   inode.size = size
   if is_shrinking {
     free_from(edit draft, number, edit inode, inode.block_count())
 
     // The rest of the last block has to read as zeros if the file grows again.
-    if find_block(draft, number, inode, size / block_size) is some(block) {
+    if find_block(edit draft, number, inode, size / block_size) is some(block) {
       draft.patch(block, size % block_size, zero_block[size % block_size..])
     }
   }
@@ -176,12 +187,12 @@ pub fn resize(edit draft: Draft, number: InodeNumber, size: Size) {
 
 // Exchanges two files' contents by handing their blocks over, without copying any.
 pub fn exchange(edit draft: Draft, first: InodeNumber, second: InodeNumber) {
-  (was_first, was_second) = (draft.look_up_inode(first), draft.look_up_inode(second))
+  (was_first, was_second) = (draft.kept_inode(first), draft.kept_inode(second))
   adopt(edit draft, first, Inode { ..was_second, links: was_first.links })
   adopt(edit draft, second, Inode { ..was_first, links: was_second.links })
 }
 
 fn adopt(edit draft: Draft, number: InodeNumber, inode: Inode) {
-  for (owner, block) in all_blocks(draft, number, inode) { draft.set_owner(block, owner) }
+  for (owner, block) in all_blocks(edit draft, number, inode) { draft.set_owner(block, owner) }
   draft.set_inode(number, inode)
 }

@@ -11,7 +11,8 @@ fn two_files() -> Draft {
 }
 
 fn block_count(draft: Draft, number: InodeNumber) -> Int {
-  all_blocks(draft, number, draft.inode(number)).size
+  var source = draft.unkept()
+  all_blocks(edit source, number, draft.inode(number)).size
 }
 
 test "bytes that straddle two blocks read back, at each depth of the tree" {
@@ -19,12 +20,12 @@ test "bytes that straddle two blocks read back, at each depth of the tree" {
   offset = index * block_size - 2
   var draft = two_files()
   write(edit draft, 1, offset, "abcd")
-  expect read(draft, 1, offset - 1, 99) == concat([[u8(0)], "abcd"])
+  expect read(edit draft, 1, offset - 1, 99) == concat([[u8(0)], "abcd"])
   expect block_count(draft, 1) == blocks
 
   resize(edit draft, 1, offset + 1)
   resize(edit draft, 1, offset + 4)
-  expect read(draft, 1, offset, 99) == ['a', 0, 0, 0]
+  expect read(edit draft, 1, offset, 99) == ['a', 0, 0, 0]
 
   resize(edit draft, 1, 0)
   expect draft.inode(1) == Inode { kind: :file, links: 1 }
@@ -35,7 +36,7 @@ test "bytes that straddle two blocks read back, at each depth of the tree" {
 test "a file can reach its largest size, and no further" {
   var draft = two_files()
   write(edit draft, 1, max_file_size - 1, "z")
-  expect read(draft, 1, max_file_size - 1, 9) == "z".bytes
+  expect read(edit draft, 1, max_file_size - 1, 9) == "z".bytes
   expect write(edit draft, 1, max_file_size - 1, "zz") fails FileError.too_large
   expect resize(edit draft, 1, max_file_size + 1) fails FileError.too_large
 }
@@ -45,5 +46,6 @@ test "two files exchange their contents" {
   write(edit draft, 1, 20_000, "far")
   write(edit draft, 2, 0, "near")
   exchange(edit draft, 1, 2)
-  expect read(draft, 1, 0, 99) == "near".bytes and read(draft, 2, 20_000, 99) == "far".bytes
+  expect read(edit draft, 1, 0, 99) == "near".bytes
+    and read(edit draft, 2, 20_000, 99) == "far".bytes
 }

@@ -18,13 +18,13 @@ test "names spill into further rows of buckets, and are all found again" {
     insert(edit draft, root, Entry { name: long_name(number), inode: u32(number + 2), kind: :file })
   }
 
-  expect entries(draft, root).size == 100
+  expect entries(edit draft, root).size == 100
   for number in 0..100 {
     expect remove(edit draft, root, long_name(number)).inode == number + 2
-    expect find(draft, root, long_name(number)) is none
+    expect find(edit draft, root, long_name(number)) is none
   }
 
-  expect entries(draft, root).is_empty()
+  expect entries(edit draft, root).is_empty()
 }
 
 test "a name is turned away once all twelve of its buckets are full" {
@@ -37,10 +37,10 @@ test "a name is turned away once all twelve of its buckets are full" {
 test "a path is followed one name at a time" {
   var draft = empty_root()
   insert(edit draft, root, Entry { name: "a", inode: 2, kind: :file })
-  expect file_at(draft, "//a") == 2
-  expect file_at(draft, "/") fails FileError.is_a_directory
-  expect file_at(draft, "/b") fails FileError.not_found
-  expect file_at(draft, "/a/b") fails FileError.not_a_directory
-  expect file_at(draft, "/../a") fails FileError.invalid_path
-  expect locate(draft, "/") fails FileError.invalid_path
+  expect file_at(edit draft, "//a") == 2
+  expect file_at(edit draft, "/") fails FileError.is_a_directory
+  expect file_at(edit draft, "/b") fails FileError.not_found
+  expect file_at(edit draft, "/a/b") fails FileError.not_a_directory
+  expect file_at(edit draft, "/../a") fails FileError.invalid_path
+  expect locate(edit draft, "/") fails FileError.invalid_path
 }

@@ -10,7 +10,7 @@ with Device = MemoryDisk.new(block_count)
 
 // A rename that gets everything right but the test for a loop.
 fn move_carelessly(edit volume: FileSystem, path: Str, into: Str) {
-  (from, name) = names.locate(volume.draft, path)
+  (from, name) = names.locate(edit volume.draft, path)
   to = volume.stat(into).0
   entry = names.remove(edit volume.draft, from, name)
   names.insert(edit volume.draft, to, entry)
@@ -53,7 +53,7 @@ test "a parent and its child can trade places" {
 // Makes directories of inodes 2 to 5, with these parents, whatever they are now.
 fn rearrange(edit volume: FileSystem, parents: [InodeNumber]) {
   for directory in u32(1)..=5 {
-    for entry in names.entries(volume.draft, directory) {
+    for entry in names.entries(edit volume.draft, directory) {
       _ = names.remove(edit volume.draft, directory, entry.name)
     }
   }

@@ -49,7 +49,7 @@ test "a new name is checked without reading its whole directory" {
   for number in 0..600 { volume.link("/file", "{number}".pad_start(240, 'n')) }
   volume.commit()
   volume.create_file("/new")
-  expect contents.all_blocks(volume.draft, 1, volume.draft.inode(1)).size > 200
+  expect contents.all_blocks(edit volume.draft, 1, volume.draft.inode(1)).size > 200
   expect reads_to_check(volume) <= 12
 }
 

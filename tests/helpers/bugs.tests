@@ -22,14 +22,14 @@ pub data Targets {
 
 pub fn find_targets(draft: Draft) -> Targets {
   var targets = Targets {}
-  var next = 0
+  var next = 0, source = draft.unkept()
   while targets.inodes.get(next) is some(number) {
     next += 1
     inode = draft.inode(number)
-    targets.blocks.append(contents.all_blocks(draft, number, inode))
+    targets.blocks.append(contents.all_blocks(edit source, number, inode))
     if inode.kind != :directory { continue }
     targets.directories.push(number)
-    for entry in names.entries(draft, number) {
+    for entry in names.entries(edit source, number) {
       targets.entries.push((number, entry))
       targets.inodes.push_unique(entry.inode)
     }
@@ -150,7 +150,7 @@ fn move_block(edit draft: Draft, edit rng: Rng, targets: Targets) {
     }
 
     draft.set_inode(number, inode)
-    for (position, held) in contents.all_blocks(draft, number, inode)
+    for (position, held) in contents.all_blocks(edit draft, number, inode)
         .first_items(draft.layout.block_count) {
       if rng.chance(0.97) { draft.set_owner(held, position) }
     }
