@@ -4,8 +4,8 @@
 // consistent, so those are also the way to plant a bug for the guard to find. The guard doesn't
 // read through this module, so that a mistake here can't fool it as well.
 //
-// This file has a transaction's life, which begins in `editing` and ends in `take_pending`. Its
-// parts have the reads, the raw edits, the allocator and the ways to undo.
+// This file has a transaction's life, which begins in `editing` and ends in `finish`. Its parts
+// have the reads, the raw edits, the allocator and the ways to undo.
 
 pub module
 
@@ -25,7 +25,8 @@ pub type Draft {
   // The volume's count of commits, from just before the first edit in `pending` read anything.
   pub readonly since: CommitCount? = none,
   // What the edits have read from the disk since then.
-  internal reads: Reads = Reads.new(),
+  internal readonly reads: Reads = Reads.new(),
+  // Whether the transaction's first edit is running. Nothing may be pending yet, but it has begun.
   is_editing: Bool = false,
   // The way back to the caller's checkpoint. It's none if that's an empty transaction.
   to_checkpoint: Undo? = none,
@@ -56,10 +57,18 @@ fn Draft.editing<T: Owned, E>(edit self, change: fn(edit Draft) -> T fails E) ->
   outcome
 }
 
-// Hands over the pending transaction, and begins an empty one.
-pub fn Draft.take_pending(edit self) -> Transaction {
+// A transaction that has ended, with what the guard needs to tell whether it's out of date.
+internal data Finished { transaction: Transaction, since: CommitCount?, reads: Reads }
+
+// Hands over the pending transaction with its `since` and its reads, and begins an empty one.
+internal fn Draft.finish(edit self) -> Finished {
   @to_checkpoint = none
-  @since = none
-  @reads = Reads.new()
-  replace(edit @pending, Transaction {})
+  Finished {
+    transaction: replace(edit @pending, Transaction {}),
+    since: @since.take(),
+    reads: replace(edit @reads, Reads.new()),
+  }
 }
+
+// Hands over the pending transaction, and begins an empty one.
+pub fn Draft.take_pending(edit self) -> Transaction { @finish().transaction }

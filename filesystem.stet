@@ -8,7 +8,7 @@ pub module
 import ./commitguard { Guard, Refused, Report }
 import ./device { Device, DiskError }
 import ./directories { Entry }
-import ./draft { Draft }
+import ./draft { Draft, Finished }
 import ./file_error { FileError }
 import ./fs/contents
 import ./fs/formatting
@@ -16,7 +16,6 @@ import ./fs/names
 import ./fs/namespace
 import ./inodes { Inode }
 import ./layout { InodeNumber, Layout, LayoutError, read_commit_count }
-import ./reads { Reads }
 
 // A device may have several mounts. A commit puts the others' pending operations out of date.
 pub unique type FileSystem {
@@ -47,10 +46,10 @@ pub fn FileSystem.commit(edit self) fails Refused | DiskError uses Device.read, 
   claim if @wipes and succeeds { Guard.commit_and_wipe returned _ }
   claim @draft.pending.blocks.is_empty()
 
+  // This comes before anything that can fail, so that no failure leaves operations pending.
+  Finished { transaction, since: began, reads } = @draft.finish()
+
   // Blocks that were put straight into `pending` have no `since`, but their commit still counts.
-  began = @draft.since
-  reads = replace(edit @draft.reads, Reads.new())
-  transaction = @draft.take_pending()
   since = began else read_commit_count()
   if @wipes {
     @guard.commit_and_wipe(transaction, since, reads)
