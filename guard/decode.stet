@@ -8,7 +8,7 @@ import ../inodes { Inode, decode_owner }
 import ../layout { Layout, Table, inode_size, owner_size }
 import ../violation { Violation }
 import ./model { Model }
-import ./trees { compare_trees }
+import ./trees { TreeChanges, compare_trees }
 import ./versions { Versions }
 
 // If there are violations, some of the transaction made no sense, and the changes leave that out.
@@ -79,7 +79,17 @@ pub fn decode(edit versions: Versions) -> Decoded {
     blocks_cover_entries(model, decoded, numbers)
   }
 
-  compare_trees(edit versions, in_data_area, decoded)
+  trees = compare_trees(edit versions, decoded.changes.inodes, in_data_area)
+  decoded.add_trees(trees)
+  decoded
+}
+
+fn Decoded.add_trees(edit self, take trees: TreeChanges) {
+  claim every layout: Layout { @extends(old self, layout) }
+
+  TreeChanges { pointers, added, removed, violations } = take trees
+  @changes = Changes { ..@changes, pointers, added, removed }
+  @violations.append(violations)
 }
 
 fn Decoded.compare_table(

@@ -3,54 +3,69 @@
 // It compares the old and new trees from each changed pointer down. Indirect and directory blocks
 // can also be rewritten where they are, with no change above them. The owner table on the disk says
 // which of the written blocks those are.
+//
+// A transaction that passes is compared once. One that will be refused may get a second run, for
+// the sake of its reasons. The first run skips a block that gains a pointer but is neither written
+// nor given a new owner. If that block turns out to be newly allocated or handed over, only its
+// owner is wrong, and whatever is under it would be blamed too. That's only known once every
+// dropped pointer has been found, so the comparison starts again, and this time trusts the block.
 
 import ../changes { EntryChange, InodeChange, PointerChange }
 import ../device { Block, BlockNumber, DiskError, zero_block }
 import ../directories { decode_bucket }
 import ../inodes { Owner, inode_pointers, no_block, pointers_per_block }
-import ./decode { Decoded }
+import ../violation { Violation }
 import ./model { Model }
 import ./versions { Versions }
 
-type Comparison {
-  decoded: Decoded = Decoded {},
-  // The bookkeeping blocks that have lost a pointer, and those that have gained one.
-  released: Set<BlockNumber> = Set(),
-  adopted: Set<BlockNumber> = Set(),
-  // The leaked blocks that have been looked into. See `released_contents`.
+// The violations are for directory blocks that couldn't be decoded.
+pub data TreeChanges {
+  pointers: List<PointerChange> = [],
+  added: List<EntryChange> = [],
+  removed: List<EntryChange> = [],
+  violations: List<Violation> = [],
+}
+
+// The blocks that keep their old owners, and are looked into only to explain a refusal. Each set
+// has at most one for each block that's written. That limits the reads of the whole check, so both
+// runs share these. With an empty `leaked`, the second could read as many other blocks again.
+type ExtraReads {
+  // Blocks that lose a pointer. Either run adds those that it meets, up to the limit.
   leaked: Set<BlockNumber> = Set(),
-  // The blocks that gained a pointer and weren't looked into, and those that are to be even so.
-  // See `adopted_contents`.
-  skipped: List<BlockNumber> = [],
+  // Blocks that rightly gain a pointer. They're chosen between the runs, so the first has none.
   trusted: Set<BlockNumber> = Set(),
 }
 
-// Adds to what was decoded from the tables. `written` is the transaction's blocks in the data area.
+// One run. The second meets the same pointers again, so it begins with only the first's `extra`.
+type Comparison {
+  extra: ExtraReads = ExtraReads {},
+  found: TreeChanges = TreeChanges {},
+  // The bookkeeping blocks that have lost a pointer, which mustn't be compared in place too.
+  released: Set<BlockNumber> = Set(),
+  // Those that have gained one, and were looked into, so that none is looked into twice.
+  adopted: Set<BlockNumber> = Set(),
+  // Those that have gained one, and weren't looked into.
+  skipped: List<BlockNumber> = [],
+}
+
+// `written` is the transaction's blocks in the data area.
 pub fn compare_trees(
   edit versions: Versions,
+  inodes: [InodeChange],
   written: [BlockNumber],
-  take tables: Decoded,
-) -> Decoded {
-  claim if succeeds { result.extends(old tables, versions.layout) }
+) -> TreeChanges {
   claim every model: Model {
     if succeeds and (old versions).shows(model) { versions.shows(model) }
   }
 
-  // Whether a block was handed over is only known once every dropped pointer has been found.
-  var comparison = Comparison {}
-  comparison.run(edit versions, tables.changes.inodes, written)
-  trusted = comparison.rightly_taken(edit versions)
-  if not trusted.is_empty() {
-    comparison = Comparison { leaked: comparison.leaked, trusted }
-    comparison.run(edit versions, tables.changes.inodes, written)
-  }
+  var first = Comparison {}
+  first.run(edit versions, inodes, written)
+  trusted = first.rightly_taken(edit versions)
+  if trusted.is_empty() { return first.found }
 
-  Decoded { changes, violations } = take comparison.decoded
-  tables.changes.pointers = changes.pointers
-  tables.changes.added = changes.added
-  tables.changes.removed = changes.removed
-  tables.violations.append(violations)
-  tables
+  var second = Comparison { extra: ExtraReads { ..first.extra, trusted } }
+  second.run(edit versions, inodes, written)
+  second.found
 }
 
 fn Comparison.run(
@@ -96,8 +111,8 @@ fn Comparison.run(
 }
 
 // The skipped blocks that were newly allocated or handed over, so that only their owners are wrong.
-// Unless they're looked into, whatever is under them is blamed too. It lists at most one for each
-// block that's written, since one bad write to the bitmap can allocate 8,192.
+// It lists at most one for each block that's written, since one bad write to the bitmap can
+// allocate 8,192.
 fn Comparison.rightly_taken(self, edit versions: Versions) -> Set<BlockNumber> {
   claim every model: Model {
     if succeeds and (old versions).shows(model) { versions.shows(model) }
@@ -105,7 +120,7 @@ fn Comparison.rightly_taken(self, edit versions: Versions) -> Set<BlockNumber> {
 
   var taken = Set<BlockNumber>()
   if @skipped.is_empty() { return taken }
-  dropped = Set.of(@decoded.changes.pointers.map(change => change.before))
+  dropped = Set.of(@found.pointers.map(change => change.before))
   for block in @skipped {
     if taken.size == versions.transaction.blocks.size { break }
     was_available = dropped.has(block) or not versions.is_set(:before, :block_bitmap, block)
@@ -129,7 +144,7 @@ fn Comparison.pointer(
 
   if before == after { return }
   change = PointerChange { owner, before, after }
-  @decoded.changes.pointers.push(change)
+  @found.pointers.push(change)
   if not owner.is_bookkeeping() { return }
   was = @released_contents(edit versions, owner, before)
   now = @adopted_contents(edit versions, after)
@@ -149,7 +164,7 @@ fn Comparison.contents(
     if succeeds and (old versions).shows(model) { versions.shows(model) }
   }
 
-  if above.owner.level == 0 { return compare_entries(edit @decoded, above, before, after) }
+  if above.owner.level == 0 { return @found.compare_entries(above, before, after) }
   for slot in 0..pointers_per_block {
     (was, now) = (before.load_le32(4 * slot), after.load_le32(4 * slot))
     if was != now { @pointer(edit versions, above.owner.child(slot), was, now) }
@@ -159,6 +174,10 @@ fn Comparison.contents(
 // A transaction that drops a pointer and leaves the block's owner alone will be refused for that.
 // Looking into the block only makes the explanation better, so there's a limit on it. Otherwise one
 // small transaction could have the guard walk a huge file.
+//
+// In the second run, a trusted block that loses a pointer is being handed over, and isn't leaked.
+// It's looked into whatever the limit, as it is for its new pointer. Otherwise the blocks under it
+// would seem to be taken from a file that still has them.
 fn Comparison.released_contents(
   edit self,
   edit versions: Versions,
@@ -171,11 +190,10 @@ fn Comparison.released_contents(
   }
 
   @released.add(block)
-  if not has_new_owner(edit versions, block)
-      and not @trusted.has(block)
-      and not @leaked.has(block) {
-    if @leaked.size == versions.transaction.blocks.size { return zero_block }
-    @leaked.add(block)
+  is_leaked = not has_new_owner(edit versions, block) and not @extra.trusted.has(block)
+  if is_leaked and not @extra.leaked.has(block) {
+    if @extra.leaked.size == versions.transaction.blocks.size { return zero_block }
+    @extra.leaked.add(block)
   }
 
   versions.block(:before, block)
@@ -183,11 +201,11 @@ fn Comparison.released_contents(
 
 // A pointer will be refused if it leads out of the data area, to a block that's neither written nor
 // given a new owner, or to one that has another new pointer. What it leads to could be anything,
-// such as a block that points to itself, so that's left unread, unless it's `trusted`.
+// such as a block that points to itself, so that's left unread, unless the second run trusts it.
 fn Comparison.adopted_contents(edit self, edit versions: Versions, block: BlockNumber) -> Block {
   if not versions.layout.is_data(block) { return zero_block }
   is_mentioned = versions.transaction.blocks.has(block) or has_new_owner(edit versions, block)
-  if not is_mentioned and not @trusted.has(block) {
+  if not is_mentioned and not @extra.trusted.has(block) {
     @skipped.push(block)
     return zero_block
   }
@@ -201,10 +219,10 @@ fn has_new_owner(edit versions: Versions, block: BlockNumber) -> Bool {
   versions.owner(:before, block) != versions.owner(:after, block)
 }
 
-fn compare_entries(edit decoded: Decoded, above: PointerChange, before: Block, after: Block) {
+fn TreeChanges.compare_entries(edit self, above: PointerChange, before: Block, after: Block) {
   var removed = decode_bucket(before) catch _ { fail DiskError.damaged(above.before) }
   present = decode_bucket(after) catch _ {
-    decoded.violations.push(:block(above.after, :malformed_bucket(above.owner)))
+    @violations.push(:block(above.after, :malformed_bucket(above.owner)))
     return
   }
 
@@ -219,11 +237,11 @@ fn compare_entries(edit decoded: Decoded, above: PointerChange, before: Block, a
     if kept is some(position) {
       _ = removed.remove(position)
     } else {
-      decoded.changes.added.push(EntryChange { directory, bucket, entry: stored.entry() })
+      @added.push(EntryChange { directory, bucket, entry: stored.entry() })
     }
   }
 
   for stored in removed {
-    decoded.changes.removed.push(EntryChange { directory, bucket, entry: stored.entry() })
+    @removed.push(EntryChange { directory, bucket, entry: stored.entry() })
   }
 }

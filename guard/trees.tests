@@ -1,6 +1,7 @@
 import ../device { Device, MemoryDisk, block_size }
 import ../filesystem { FileSystem }
 import ../tests/helpers/sample { block_count, refusal, sample_volume, set_pointer }
+import ./decode { Decoded }
 
 with Device = MemoryDisk.new(block_count)
 

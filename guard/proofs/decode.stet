@@ -8,7 +8,7 @@ spec fn Decoded.covers(self, table: Table, number: Int) -> Bool {
 }
 
 // Nothing that was found earlier is lost, and no block outside the data area has been listed since.
-pub spec fn Decoded.extends(self, earlier: Decoded, layout: Layout) -> Bool {
+spec fn Decoded.extends(self, earlier: Decoded, layout: Layout) -> Bool {
   earlier.violations.size <= @violations.size
     and earlier.changes.inode_bits.is_prefix_of(@changes.inode_bits)
     and earlier.changes.block_bits.is_prefix_of(@changes.block_bits)
