@@ -72,21 +72,57 @@ pub fn recover(area: Area) {
   claim PlainDisk.read.calls.size <= 2 + log_blocks(area.room)
   claim PlainDisk.write.calls.size <= 4 + area.room
 
-  records = [read_record(record_blocks[0]), read_record(record_blocks[1])]
-  older = if records[0] is none or records[0] == records[1]?.next() { 1 } else { 0 }
-  if records[older] is some(record) {
-    log = read_log(area, record)
-
-    // Once any of the log has been copied, the older record is safely on the disk, and the newer
-    // may not be. A cut can tear what's being written, so the older waits until the other is safe.
-    plain_disk.write(record_blocks[1 - older], record.next().encode())
-    plain_disk.flush()
-    plain_disk.write(record_blocks[older], record.next().next().encode())
-    plain_disk.flush()
+  (first, second) = (read_record(record_blocks[0]), read_record(record_blocks[1]))
+  if choose_record(first, second) is some(trusted) {
+    log = read_log(area, trusted.record)
+    rewrite_records(trusted)
     copy_to_device(area, log)
   }
 
   set_records(zero_block)
+}
+
+// The record that recovery goes by, the block that holds it, and the other record's block.
+type Trusted { record: Record, block: BlockNumber, other_block: BlockNumber }
+
+fn Trusted.first(record: Record) -> Trusted {
+  Trusted { record, block: record_blocks[0], other_block: record_blocks[1] }
+}
+
+fn Trusted.second(record: Record) -> Trusted {
+  Trusted { record, block: record_blocks[1], other_block: record_blocks[0] }
+}
+
+// Once any of the log has been copied, the record that this chooses is safely on the disk. The
+// other may not be, even if it reads as whole.
+fn choose_record(first: Record?, second: Record?) -> Trusted? {
+  match (first, second) {
+    // No commit was under way, or it hadn't happened yet.
+    (none, none) => none
+
+    // The other is cleared, torn or damaged, so this one is all that there is.
+    (some(only), none) => Trusted.first(only)
+    (none, some(only)) => Trusted.second(only)
+
+    // An earlier recovery wrote the newer one, and may have stopped before that was flushed.
+    (some(newer), some(older)) if newer == older.next() => Trusted.second(older)
+    (some(older), some(newer)) if newer == older.next() => Trusted.first(older)
+
+    // A commit writes two that are equal, and flushes both before it copies, so either will do.
+    // Any other pair is treated the same.
+    (some(either), some(_)) => Trusted.first(either)
+  }
+}
+
+// A cut can tear what's being written, so the trusted record is left alone until the other is safe.
+// Each write is one version on from the record that's safe by then, so that if this is stopped, the
+// next recovery can tell which was written last.
+fn rewrite_records(trusted: Trusted) {
+  replacement = trusted.record.next()
+  plain_disk.write(trusted.other_block, replacement.encode())
+  plain_disk.flush()
+  plain_disk.write(trusted.block, replacement.next().encode())
+  plain_disk.flush()
 }
 
 fn read_record(number: BlockNumber) -> Record? { Record.decode(plain_disk.read(number)) }
