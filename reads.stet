@@ -21,7 +21,7 @@ pub fn Reads.read(edit self, number: BlockNumber) -> Block fails DiskError uses 
 
 fn Reads.add(edit self, number: BlockNumber, contents: Block) {
   if edit @blocks.get(number) is some(kept) {
-    if kept != contents { kept = none }
+    if kept is some(earlier) and earlier != contents { kept = none }
   } else {
     @blocks[number] = contents
   }

@@ -2,6 +2,7 @@
 //
 // An edit has to keep each block that it reads from the disk, so that its commit is out of date if
 // one has changed. It reads by `kept_block` and `kept_inode`. `block` and `inode` keep nothing.
+// The functions that only pass a block along are `inline`, which saves copying it.
 
 part of draft
 
@@ -14,7 +15,7 @@ pub fn Draft.inode(self, number: InodeNumber) -> Inode fails DiskError uses Devi
   source.fetch_inode(number)
 }
 
-// This is the one place that adds to `reads`. Inlining it saves a copy of each block.
+// This is the one place that adds to `reads`.
 internal inline fn Draft.kept_block(edit self, number: BlockNumber) -> Block {
   @pending.blocks.get(number) else @reads.read(number)
 }
@@ -37,7 +38,9 @@ internal fn Source.fetch_inode(edit self, number: InodeNumber) -> Inode {
 
 pub Draft is Source {
   fn layout(self) -> read Layout { @layout }
-  fn fetch_block(edit self, number: BlockNumber) -> Block uses device.Device { @kept_block(number) }
+  inline fn fetch_block(edit self, number: BlockNumber) -> Block uses device.Device {
+    @kept_block(number)
+  }
 }
 
 internal type Unkept { draft: read Draft }
@@ -46,7 +49,7 @@ internal fn Draft.unkept(self) -> Unkept { Unkept { draft: self } }
 
 pub Unkept is Source {
   fn layout(self) -> read Layout { @draft.layout }
-  fn fetch_block(edit self, number: BlockNumber) -> Block uses device.Device {
+  inline fn fetch_block(edit self, number: BlockNumber) -> Block uses device.Device {
     @draft.block(number)
   }
 }
